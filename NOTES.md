@@ -1,0 +1,23 @@
+# Notes
+
+## Open questions about the spec
+- **Who may free a slot?** The spec only refuses a slot that isn't allocated. That would let a
+  caller free a slot a second time after someone else has got it, and the slot would then be handed
+  to a third. So each slot records its caller, and a free for any other caller is refused too. Any
+  thread may make the free on the caller's behalf.
+- **How private is a thread's cache?** A slot can be freed from any thread, goes back to its
+  cluster, and is refused at once if it isn't allocated, so other threads have to be able to reach
+  a cached cluster. Each cache therefore has a lock of its own. Handing out a slot takes only that
+  lock, and never one of the pool's.
+- **When are free clusters "short"?** The spec gives no threshold. A thread that finds no wholly
+  free cluster draws a partly used one from the pool, and the threads give theirs back once the
+  pool has none of those either. Giving back any sooner would only move clusters to and fro.
+
+## Rules that must always hold
+1. No slot is ever held by two owners at once, where an owner is a caller or a thread's cache.
+2. A cluster is counted as wholly free only when every slot in it is free.
+3. Freeing a slot that isn't allocated, or is another caller's, is refused and changes nothing.
+4. Allocated, cached and free slots always add up to the device's size.
+5. A freed slot goes back to its own cluster, wherever that cluster is.
+6. Nobody is told that the device is full while a slot is unallocated, even in another thread's
+   cache.
