@@ -1,0 +1,85 @@
+// A cluster, which records who holds each of its slots.
+import ./layout { Slot, Span }
+
+// Whoever a slot is allocated to, such as a process of the simulated machine.
+pub type Caller = distinct u32
+
+// The answer to a free. Anything but `freed` is a refusal.
+pub type Freeing = freed | not_allocated | held_by_another
+
+// This is the only record of its slots, and it can't be copied. It moves between the pool and the
+// caches, so it's never in two of them.
+pub unique type Cluster {
+  pub readonly first: Slot,
+  pub readonly holders: List<Caller?>,  // by offset from `first`
+  vacant: List<Size>,  // the offsets that nobody holds, with the next to be handed out last
+}
+  claim @holders.size >= 1
+  claim every offset in @vacant { offset < @holders.size and @holders[offset] is none }
+  claim @vacant.all_distinct(offset => offset)
+  claim @vacant.size == @holders.count(holder => holder is none)
+
+pub fn Cluster.new(span: Span) -> Cluster {
+  claim result.first == span.first and result.holders.size == span.size
+  claim every holder in result.holders { holder is none }
+
+  Cluster {
+    first: span.first,
+    holders: List<Caller?>.filled(span.size, none),
+    vacant: List<Size>.filled_by(span.size, i => span.size - 1 - i),
+  }
+}
+
+pub fn Cluster.has(self, slot: Slot) -> Bool { 0 <= slot - @first < @holders.size }
+
+pub type Usage = wholly_free | partly_used | full
+
+pub fn Cluster.usage(self) -> Usage {
+  claim (result is :wholly_free) == every holder in @holders { holder is none }
+  claim (result is :full) == every holder in @holders { holder is not none }
+
+  if @vacant.size == @holders.size {
+    :wholly_free
+  } else if @vacant.is_empty() {
+    :full
+  } else {
+    :partly_used
+  }
+}
+
+pub fn Cluster.allocate(edit self, caller: Caller) -> Slot? {
+  claim @first == old @first
+  claim (result is none) == every holder in old @holders { holder is not none }
+  claim if result is none { @holders == old @holders }
+
+  // The slot had no holder, and no other slot changes hands.
+  claim if result is some(slot) {
+    @has(slot)
+      and (old @holders)[slot - @first] is none
+      and @holders == (old @holders).with_item_at(slot - @first, some(caller))
+  }
+
+  offset = try @vacant.pop()
+  @holders[offset] = caller
+  @first + offset
+}
+
+pub fn Cluster.free(edit self, caller: Caller, slot: Slot) -> Freeing {
+  require @has(slot)
+  claim @first == old @first
+  claim (result is :freed) == ((old @holders)[slot - @first] == caller)
+  claim (result is :not_allocated) == ((old @holders)[slot - @first] is none)
+  claim if result is :freed {
+    @holders == (old @holders).with_item_at(slot - @first, none)
+  } else {
+    identical(self, old self)
+  }
+
+  offset = slot - @first
+  holder = @holders[offset] else return :not_allocated
+  if holder != caller { return :held_by_another }
+
+  @holders[offset] = none
+  @vacant.push(offset)
+  :freed
+}
