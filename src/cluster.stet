@@ -64,16 +64,28 @@ pub fn Cluster.allocate(edit self, caller: Caller) -> Slot? {
   @first + offset
 }
 
+// Whether a free that was answered with `freeing` should have changed `before` into `after`.
+pub spec fn follows_free(
+  before: Cluster,
+  after: Cluster,
+  caller: Caller,
+  slot: Int,
+  freeing: Freeing,
+) -> Bool {
+  offset = slot - before.first
+  0 <= offset < before.holders.size and match freeing {
+    :freed => before.holders[offset] == caller
+      and after.first == before.first
+      and after.holders == before.holders.with_item_at(offset, none)
+    :not_allocated => before.holders[offset] is none and identical(after, before)
+    :held_by_another =>
+      before.holders[offset] is some(holder) and holder != caller and identical(after, before)
+  }
+}
+
 pub fn Cluster.free(edit self, caller: Caller, slot: Slot) -> Freeing {
   require @has(slot)
-  claim @first == old @first
-  claim (result is :freed) == ((old @holders)[slot - @first] == caller)
-  claim (result is :not_allocated) == ((old @holders)[slot - @first] is none)
-  claim if result is :freed {
-    @holders == (old @holders).with_item_at(slot - @first, none)
-  } else {
-    identical(self, old self)
-  }
+  claim follows_free(old self, self, caller, slot, result)
 
   offset = slot - @first
   holder = @holders[offset] else return :not_allocated

@@ -1,0 +1,131 @@
+// One stripe of the shared pool. It keeps its clusters while no cache has them, and knows which
+// cache has each of the others.
+import ./cluster { Caller, Cluster, Freeing, Usage, follows_free }
+import ./layout { Slot, Span }
+
+pub type Entry = pooled(Cluster) | lent(worker: Size)
+
+// The kinds of cluster that are worth lending, best first.
+pub type Want = wholly_free | partly_used
+
+// The answer to a free, from a stripe or a cache that may not have the slot's cluster.
+pub type Lookup = answered(Freeing) | lent(worker: Size)
+
+pub type Stripe {
+  pub readonly entries: List<Entry>,
+  pub readonly wholly_free: Set<Int>,  // indexes into `entries`
+  pub readonly partly_used: Set<Int>,
+  turn: Size = 0,  // the position in `partly_used` that was lent last
+}
+  // A cluster is counted as wholly free exactly when it's in the pool and nobody holds any of it.
+  claim every index, entry in @entries { @wholly_free.has(index) == is_wholly_free(entry) }
+  claim every index, entry in @entries { @partly_used.has(index) == is_partly_used(entry) }
+  claim every index in @wholly_free { 0 <= index < @entries.size }
+  claim every index in @partly_used { 0 <= index < @entries.size }
+
+spec fn is_wholly_free(entry: Entry) -> Bool {
+  entry is :pooled(cluster) and every holder in cluster.holders { holder is none }
+}
+
+spec fn is_partly_used(entry: Entry) -> Bool {
+  entry is :pooled(cluster)
+    and 0 < cluster.holders.count(holder => holder is none) < cluster.holders.size
+}
+
+// Whether every cluster but the one at `index` is as it was.
+spec fn same_except(before: [Entry], after: [Entry], index: Int) -> Bool {
+  after.size == before.size
+    and every i in 0..after.size { i == index or identical(after[i], before[i]) }
+}
+
+pub fn Stripe.new(spans: [Span]) -> Stripe {
+  claim result.entries.size == spans.size
+  claim every entry in result.entries { is_wholly_free(entry) }
+
+  // These are lent from the end, so a new device fills from its start.
+  var wholly_free = Set<Int>()
+  for index in reverse 0..spans.size { wholly_free.add(index) }
+
+  entries = spans.map(span => Entry.pooled(Cluster.new(span)))
+  Stripe { entries, wholly_free, partly_used: Set() }
+}
+
+// Gives up a cluster of this kind to a worker's cache.
+pub fn Stripe.lend(edit self, want: Want, worker: Size) -> Cluster? {
+  claim (result is none) == match want {
+    :wholly_free => (old @wholly_free).is_empty()
+    :partly_used => (old @partly_used).is_empty()
+  }
+
+  claim if result is none { identical(self, old self) }
+
+  // The stripe keeps no copy of the cluster, and notes who has it.
+  claim if result is some(cluster) {
+    any i in 0..@entries.size {
+      identical((old @entries)[i], :pooled(cluster))
+        and identical(@entries[i], :lent(worker))
+        and same_except(old @entries, @entries, i)
+    }
+  }
+
+  claim if result is some(cluster) and want is :wholly_free { is_wholly_free(:pooled(cluster)) }
+  claim if result is some(cluster) and want is :partly_used { is_partly_used(:pooled(cluster)) }
+
+  index = match want {
+    :wholly_free => {
+      if @wholly_free.is_empty() { return none }
+      @wholly_free.key_at(@wholly_free.size - 1)
+    }
+    :partly_used => {
+      if @partly_used.is_empty() { return none }
+
+      // Taking turns gives each cluster time to gather free slots. The newest has only one.
+      @turn = (@turn + 1) % @partly_used.size
+      @partly_used.key_at(@turn)
+    }
+  }
+
+  relist(edit @wholly_free, edit @partly_used, index, none)
+  :pooled(cluster) =
+    replace(edit @entries[index], :lent(worker)) else panic("a listed cluster is lent")
+  cluster
+}
+
+pub fn Stripe.take_back(edit self, index: Size, take cluster: Cluster) {
+  require index < @entries.size, @entries[index] is :lent(_)
+  claim identical(@entries[index], :pooled(old cluster))
+  claim same_except(old @entries, @entries, index)
+
+  relist(edit @wholly_free, edit @partly_used, index, cluster.usage())
+  @entries[index] = :pooled(cluster)
+}
+
+pub fn Stripe.free(edit self, index: Size, caller: Caller, slot: Slot) -> Lookup {
+  require index < @entries.size
+  claim match (old @entries)[index] {
+    :lent(worker) => result == :lent(worker)
+    :pooled(was) => result is :answered(freeing)
+      and @entries[index] is :pooled(now)
+      and follows_free(was, now, caller, slot, freeing)
+  }
+
+  claim if result is not :answered(:freed) { identical(self, old self) }
+  claim same_except(old @entries, @entries, index)
+
+  match edit @entries[index] {
+    :lent(worker) => :lent(worker)
+    :pooled(cluster) => {
+      before = cluster.usage()
+      freeing = cluster.free(caller, slot)
+      after = cluster.usage()
+      if after != before { relist(edit @wholly_free, edit @partly_used, index, after) }
+      :answered(freeing)
+    }
+  }
+}
+
+// Puts a cluster in the set for its usage, and takes it out of the other. A lent one has no usage.
+fn relist(edit wholly_free: Set<Int>, edit partly_used: Set<Int>, index: Int, usage: Usage?) {
+  if usage == :wholly_free { wholly_free.add(index) } else { wholly_free.swap_remove(index) }
+  if usage == :partly_used { partly_used.add(index) } else { partly_used.swap_remove(index) }
+}

@@ -1,0 +1,45 @@
+const ann = Caller(1)
+
+fn stripe_of_two() -> Stripe {
+  Stripe.new([Span { first: 0, size: 2 }, Span { first: 4, size: 2 }])
+}
+
+test "each wholly free cluster is lent once, lowest first" {
+  var stripe = stripe_of_two()
+  expect stripe.lend(:partly_used, 0) is none
+  expect stripe.lend(:wholly_free, 0)?.first == 0
+  expect stripe.lend(:wholly_free, 1)?.first == 4
+  expect stripe.lend(:wholly_free, 2) is none
+}
+
+test "a free in a lent cluster names the worker that has it" {
+  var stripe = stripe_of_two()
+  _ = stripe.lend(:wholly_free, 7)
+  expect stripe.free(0, ann, 1) == :lent(7)
+  expect stripe.free(1, ann, 4) == :answered(:not_allocated)
+}
+
+test "a full cluster becomes partly used, and is wholly free only after its last free" {
+  var stripe = stripe_of_two()
+  var cluster = stripe.lend(:wholly_free, 0) else panic("a new stripe has a free cluster")
+  expect cluster.allocate(ann) == 0 and cluster.allocate(ann) == 1
+  stripe.take_back(0, cluster)
+  expect stripe.wholly_free == Set.of([1]) and stripe.partly_used.is_empty()
+
+  expect stripe.free(0, ann, 1) == :answered(:freed)
+  expect stripe.wholly_free == Set.of([1]) and stripe.partly_used == Set.of([0])
+
+  expect stripe.free(0, ann, 0) == :answered(:freed)
+  expect stripe.wholly_free == Set.of([0, 1]) and stripe.partly_used.is_empty()
+}
+
+test "a cluster that comes back partly used is lent again with its holders" {
+  var stripe = stripe_of_two()
+  var cluster = stripe.lend(:wholly_free, 0) else panic("a new stripe has a free cluster")
+  expect cluster.allocate(ann) == 0
+  stripe.take_back(0, cluster)
+
+  var again = stripe.lend(:partly_used, 1) else panic("the cluster was given back")
+  expect again.allocate(ann) == 1
+  expect stripe.lend(:partly_used, 2) is none
+}
