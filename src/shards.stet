@@ -1,0 +1,69 @@
+// The separately locked parts of the manager: the pool's stripes and the workers' caches. They're
+// all behind one port, because an `atomic` block can only hold the locks of one.
+import ./cluster { Caller, Cluster, Freeing }
+import ./layout { Slot }
+import ./stripe { Lookup, Stripe, Want }
+
+pub type Shard = stripe(Stripe) | cache(Cluster?)
+
+// The first argument of each operation picks the shard.
+pub locked port Shards = Shard {
+  lend,
+  take_back,
+  free_pooled,
+  fill,
+  drain,
+  cached_cluster,
+  allocate_cached,
+  free_cached,
+}
+
+fn Shard.as_stripe(self) -> edit Stripe {
+  match edit self {
+    :stripe(stripe) => stripe
+    :cache(_) => panic("a cache was used as a stripe")
+  }
+}
+
+fn Shard.as_cache(self) -> edit Cluster? {
+  match edit self {
+    :cache(cluster) => cluster
+    :stripe(_) => panic("a stripe was used as a cache")
+  }
+}
+
+fn Shard.lend(edit self, _key: Int, want: Want, worker: Size) -> Cluster? {
+  @as_stripe().lend(want, worker)
+}
+
+fn Shard.take_back(edit self, _key: Int, index: Size, take cluster: Cluster) {
+  @as_stripe().take_back(index, cluster)
+}
+
+fn Shard.free_pooled(edit self, _key: Int, index: Size, caller: Caller, slot: Slot) -> Lookup {
+  @as_stripe().free(index, caller, slot)
+}
+
+fn Shard.fill(edit self, _key: Int, take cluster: Cluster) {
+  :cache(none) = self else panic("only an empty cache can be filled")
+  self = :cache(cluster)
+}
+
+fn Shard.drain(edit self, _key: Int) -> Cluster? {
+  :cache(cluster) = replace(edit self, :cache(none)) else panic("a stripe was used as a cache")
+  cluster
+}
+
+// Returns the first slot of the cluster that's in the cache.
+fn Shard.cached_cluster(self, _key: Int) -> Slot? { @as_cache()?.first }
+
+fn Shard.allocate_cached(edit self, _key: Int, caller: Caller) -> Slot? {
+  edit cluster = @as_cache() else return none
+  cluster.allocate(caller)
+}
+
+// Returns none if the slot's cluster isn't in this cache.
+fn Shard.free_cached(edit self, _key: Int, caller: Caller, slot: Slot) -> Freeing? {
+  edit cluster = @as_cache() else return none
+  if cluster.has(slot) { cluster.free(caller, slot) } else { none }
+}

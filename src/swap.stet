@@ -1,0 +1,91 @@
+// The swap-space manager. A cluster is always in exactly one shard, either its home stripe or a
+// worker's cache, and only moves in an `atomic` block that holds both.
+import ./cluster { Caller, Freeing }
+import ./layout { Count, Layout, Slot }
+import ./shards { Shard, Shards }
+import ./stripe { Stripe, Want }
+
+// Workers are numbered from 0. Only one thread at a time may allocate as each of them.
+pub data Swap { layout: Layout, workers: Count }
+
+// Returns the state of an unused device, to provide `Shards` with.
+pub fn Swap.new_shards(self) -> List<Shard> {
+  var shards = List<Shard>()
+  for stripe in 0..@layout.stripes { shards.push(:stripe(Stripe.new(@layout.spans_in(stripe)))) }
+  for _ in 0..@workers { shards.push(:cache(none)) }
+  shards
+}
+
+// A stripe's key is its number, and the caches come after the stripes.
+fn Swap.cache_key(self, worker: Size) -> Int {
+  require worker < @workers  // A larger key would wrap around to a stripe.
+
+  @layout.stripes + worker
+}
+
+pub fn Swap.allocate(self, worker: Size, caller: Caller) -> Slot? {
+  Shards.allocate_cached(@cache_key(worker), caller) else @refill(worker, caller)
+}
+
+// Replaces the worker's used-up cluster with the best one in the pool, and allocates from that.
+fn Swap.refill(self, worker: Size, caller: Caller) -> Slot? {
+  // Each worker goes round the stripes from where it left off, which keeps them apart.
+  start = if @give_back(worker) is some(stripe) { stripe + 1 } else { worker }
+  for want in Want.all {
+    for step in 0..@layout.stripes {
+      stripe = (start + step) % @layout.stripes
+      slot = atomic Shards[@cache_key(worker), stripe] { @draw(stripe, want, worker, caller) }
+      if slot is not none { return slot }
+    }
+  }
+
+  none
+}
+
+// Moves a cluster from the stripe to the worker's empty cache, and allocates from it before anyone
+// can take it away. The caller holds both locks.
+fn Swap.draw(self, stripe: Size, want: Want, worker: Size, caller: Caller) -> Slot? {
+  var cluster = try Shards.lend(stripe, want, worker)
+  slot = cluster.allocate(caller) else panic("a full cluster was lent")
+  Shards.fill(@cache_key(worker), cluster)
+  slot
+}
+
+// Returns the worker's cluster to the pool. If it had one, the result is the stripe that it went
+// to.
+pub fn Swap.give_back(self, worker: Size) -> ignorable Size? {
+  cache = @cache_key(worker)
+  first = try Shards.cached_cluster(cache)
+  stripe = @layout.home_of(first).stripe
+  atomic Shards[cache, stripe] {
+    // Another thread may have emptied the cache before the locks were taken.
+    if Shards.cached_cluster(cache) != first { return none }
+    @send_home(worker)
+  }
+
+  stripe
+}
+
+// Moves the worker's cluster, if it has one, to its home stripe. The caller holds both locks.
+fn Swap.send_home(self, worker: Size) {
+  cluster = Shards.drain(@cache_key(worker)) else return
+  home = @layout.home_of(cluster.first)
+  Shards.take_back(home.stripe, home.index, cluster)
+}
+
+// Frees one of the caller's slots. Any worker can, whichever one allocated it.
+pub fn Swap.free(self, worker: Size, caller: Caller, slot: Int) -> Freeing {
+  if not @layout.has(slot) { return :not_allocated }
+  if Shards.free_cached(@cache_key(worker), caller, slot) is some(freeing) { return freeing }
+
+  home = @layout.home_of(slot)
+  loop {
+    borrower = match Shards.free_pooled(home.stripe, home.index, caller, slot) {
+      :answered(freeing) => return freeing
+      :lent(borrower) => borrower
+    }
+
+    // If the cluster has left that cache meanwhile, its stripe knows where it went.
+    if Shards.free_cached(@cache_key(borrower), caller, slot) is some(freeing) { return freeing }
+  }
+}

@@ -1,0 +1,55 @@
+const ann = Caller(1)
+const bo = Caller(2)
+
+// Three clusters, which start at slots 0, 4 and 8.
+const small = Swap { layout: Layout { slots: 12, cluster_size: 4, stripes: 2 }, workers: 3 }
+
+fn allocate_many(worker: Size, count: Size) -> List<Slot?> {
+  List.filled_by(count, _ => small.allocate(worker, ann))
+}
+
+test "each worker takes a whole cluster of its own" with Shards = small.new_shards() {
+  expect allocate_many(0, 2) == [0, 1]
+  expect allocate_many(1, 2) == [4, 5]
+  expect allocate_many(0, 3) == [2, 3, 8]
+}
+
+test "a worker uses only its own cache until its cluster is used up"
+    with Shards = small.new_shards() {
+  expect allocate_many(0, 4) == [0, 1, 2, 3]
+  expect small.free(0, ann, 2) == :freed
+  expect allocate_many(0, 1) == [2]
+  expect Shards.lend.calls.size == 1
+  expect Shards.take_back never called
+  expect Shards.free_pooled never called
+}
+
+test "a freed slot goes back to its cluster in another worker's cache"
+    with Shards = small.new_shards() {
+  expect allocate_many(0, 4) == [0, 1, 2, 3]
+  expect small.free(1, ann, 1) == :freed
+  expect allocate_many(1, 1) == [4]
+  expect allocate_many(0, 1) == [1]
+}
+
+test "a partly used cluster is drawn only when no cluster is wholly free"
+    with Shards = small.new_shards() {
+  expect allocate_many(0, 1) == [0]
+  expect small.give_back(0) == 0
+  expect small.give_back(0) is none
+  expect allocate_many(1, 9) == [4, 5, 6, 7, 8, 9, 10, 11, 1]
+}
+
+test "a slot that isn't the caller's can't be freed" with Shards = small.new_shards() {
+  expect allocate_many(0, 5) == [0, 1, 2, 3, 4]
+  worker = each(0, 1)
+  for slot in [5, 8, 12, -1, Int.max_value(), Int.min_value()] {
+    expect small.free(worker, ann, slot) == :not_allocated
+  }
+
+  for slot in [0, 4] {
+    expect small.free(worker, bo, slot) == :held_by_another
+    expect small.free(worker, ann, slot) == :freed
+    expect small.free(worker, ann, slot) == :not_allocated
+  }
+}
