@@ -2,6 +2,7 @@
 // all behind one port, because an `atomic` block can only hold the locks of one.
 import ./cluster { Caller, Cluster, Freeing }
 import ./layout { Slot }
+import ./snapshot { ClusterView }
 import ./stripe { Lookup, Stripe, Want }
 
 pub type Shard = stripe(Stripe) | cache(Cluster?)
@@ -11,11 +12,13 @@ pub locked port Shards = Shard {
   lend,
   take_back,
   free_pooled,
+  view_pooled,
   fill,
   drain,
   cached_cluster,
   allocate_cached,
   free_cached,
+  view_cached,
 }
 
 fn Shard.as_stripe(self) -> edit Stripe {
@@ -44,6 +47,8 @@ fn Shard.free_pooled(edit self, _key: Int, index: Size, caller: Caller, slot: Sl
   @as_stripe().free(index, caller, slot)
 }
 
+fn Shard.view_pooled(self, _key: Int) -> List<ClusterView> uses nothing { @as_stripe().views() }
+
 fn Shard.fill(edit self, _key: Int, take cluster: Cluster) {
   :cache(none) = self else panic("only an empty cache can be filled")
   self = :cache(cluster)
@@ -66,4 +71,9 @@ fn Shard.allocate_cached(edit self, _key: Int, caller: Caller) -> Slot? {
 fn Shard.free_cached(edit self, _key: Int, caller: Caller, slot: Slot) -> Freeing? {
   edit cluster = @as_cache() else return none
   if cluster.has(slot) { cluster.free(caller, slot) } else { none }
+}
+
+fn Shard.view_cached(self, _key: Int, worker: Size) -> ClusterView? uses nothing {
+  cluster = try @as_cache()
+  ClusterView { first: cluster.first, holders: cluster.holders, place: :cached(worker) }
 }

@@ -2,6 +2,7 @@
 // cache has each of the others.
 import ./cluster { Caller, Cluster, Freeing, Usage, follows_free }
 import ./layout { Slot, Span }
+import ./snapshot { ClusterView }
 
 pub type Entry = pooled(Cluster) | lent(worker: Size)
 
@@ -122,6 +123,29 @@ pub fn Stripe.free(edit self, index: Size, caller: Caller, slot: Slot) -> Lookup
       :answered(freeing)
     }
   }
+}
+
+// Returns a copy of each cluster that isn't lent.
+pub fn Stripe.views(self) -> List<ClusterView> {
+  var views = List<ClusterView>()
+  for index, entry in @entries {
+    :pooled(cluster) = entry else continue
+    usage: Usage = if @wholly_free.has(index) {
+      :wholly_free
+    } else if @partly_used.has(index) {
+      :partly_used
+    } else {
+      :full
+    }
+
+    views.push(ClusterView {
+      first: cluster.first,
+      holders: cluster.holders,
+      place: :pooled(usage),
+    })
+  }
+
+  views
 }
 
 // Puts a cluster in the set for its usage, and takes it out of the other. A lent one has no usage.

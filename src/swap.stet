@@ -3,6 +3,7 @@
 import ./cluster { Caller, Freeing }
 import ./layout { Count, Layout, Slot }
 import ./shards { Shard, Shards }
+import ./snapshot { ClusterView, Snapshot }
 import ./stripe { Stripe, Want }
 
 // Workers are numbered from 0. Only one thread at a time may allocate as each of them.
@@ -88,4 +89,18 @@ pub fn Swap.free(self, worker: Size, caller: Caller, slot: Int) -> Freeing {
     // If the cluster has left that cache meanwhile, its stripe knows where it went.
     if Shards.free_cached(@cache_key(borrower), caller, slot) is some(freeing) { return freeing }
   }
+}
+
+// Copies the whole device, and holds every worker up meanwhile.
+pub fn Swap.snapshot(self) -> Snapshot {
+  var clusters = List<ClusterView>()
+  atomic Shards {
+    for stripe in 0..@layout.stripes { clusters.append(Shards.view_pooled(stripe)) }
+    for worker in 0..@workers {
+      if Shards.view_cached(@cache_key(worker), worker) is some(view) { clusters.push(view) }
+    }
+  }
+
+  clusters.sort_by(cluster => cluster.first)
+  Snapshot { clusters }
 }

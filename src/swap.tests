@@ -1,3 +1,5 @@
+import ./snapshot { Totals, view }
+
 const ann = Caller(1)
 const bo = Caller(2)
 
@@ -52,4 +54,16 @@ test "a slot that isn't the caller's can't be freed" with Shards = small.new_sha
     expect small.free(worker, ann, slot) == :freed
     expect small.free(worker, ann, slot) == :not_allocated
   }
+}
+
+test "a snapshot shows where each cluster is, and who holds its slots"
+    with Shards = small.new_shards() {
+  expect allocate_many(0, 5) == [0, 1, 2, 3, 4]
+  expect small.free(1, ann, 1) == :freed
+  expect small.snapshot().clusters == [
+    view(0, "x.xx", :pooled(:partly_used)),
+    view(4, "x...", :cached(0)),
+    view(8, "....", :pooled(:wholly_free)),
+  ]
+  expect small.snapshot().totals() == Totals { allocated: 4, cached: 3, free: 5 }
 }
