@@ -24,6 +24,7 @@ fn Swap.cache_key(self, worker: Size) -> Int {
   @layout.stripes + worker
 }
 
+// Returns none only if, at some moment during the call, every slot was allocated.
 pub fn Swap.allocate(self, worker: Size, caller: Caller) -> Slot? {
   Shards.allocate_cached(@cache_key(worker), caller) else @refill(worker, caller)
 }
@@ -37,6 +38,19 @@ fn Swap.refill(self, worker: Size, caller: Caller) -> Slot? {
       stripe = (start + step) % @layout.stripes
       slot = atomic Shards[@cache_key(worker), stripe] { @draw(stripe, want, worker, caller) }
       if slot is not none { return slot }
+    }
+  }
+
+  atomic Shards { @reclaim(worker, caller) }
+}
+
+// Has every worker give its cluster back, and then draws one. The caller holds every lock, so if
+// there's none to draw, the device really is full.
+fn Swap.reclaim(self, worker: Size, caller: Caller) -> Slot? {
+  for other in 0..@workers { @send_home(other) }
+  for want in Want.all {
+    for stripe in 0..@layout.stripes {
+      if @draw(stripe, want, worker, caller) is some(slot) { return slot }
     }
   }
 

@@ -1,3 +1,4 @@
+import ./model { Model, Request, perform }
 import ./snapshot { Totals, view }
 
 const ann = Caller(1)
@@ -66,4 +67,52 @@ test "a snapshot shows where each cluster is, and who holds its slots"
     view(8, "....", :pooled(:wholly_free)),
   ]
   expect small.snapshot().totals() == Totals { allocated: 4, cached: 3, free: 5 }
+}
+
+test "when the pool runs out, workers give back their partly used clusters"
+    with Shards = small.new_shards() {
+  expect allocate_many(0, 1) == [0]
+  expect allocate_many(1, 1) == [4]
+  expect allocate_many(2, 5) == [8, 9, 10, 11, 1]
+  expect small.snapshot().clusters == [
+    view(0, "xx..", :cached(2)),
+    view(4, "x...", :pooled(:partly_used)),
+    view(8, "xxxx", :pooled(:full)),
+  ]
+}
+
+test "one worker can fill the device, whatever the others have cached"
+    with Shards = small.new_shards() {
+  expect allocate_many(0, 1) == [0] and allocate_many(1, 1) == [4]
+  expect allocate_many(2, 10).all(slot => slot is not none)
+  expect allocate_many(each(0..3), 1) == [none]
+
+  expect small.free(0, ann, 7) == :freed
+  expect allocate_many(1, 2) == [7, none]
+}
+
+type Few = Int where 1 <= it <= 3
+type SlotCount = Int where 1 <= it <= 6
+type Worker = Int where 0 <= it < 3
+
+test "the manager agrees with a plain list of holders" (
+  slots: SlotCount,
+  cluster_size: Few,
+  stripes: Few,
+  steps: List<(Worker, Request)>,
+) {
+  swap = Swap { layout: Layout { slots, cluster_size, stripes }, workers: 3 }
+  var model = Model.new(slots)
+  with Shards = swap.new_shards() {
+    for (worker, request) in steps {
+      before = swap.snapshot()
+      answer = perform(swap, worker, request)
+      after = swap.snapshot()
+
+      expect model.accepts(request, answer)
+      expect after.holders() == model.holders
+      expect after.find_fault(slots) is none
+      if answer is :freeing(freeing) and freeing is not :freed { expect after == before }
+    }
+  }
 }
