@@ -1,4 +1,6 @@
-import ./model { Model, Request, perform }
+import concurrency_check { Timing }
+import cores
+import ./model { Answer, Model, Request, perform }
 import ./snapshot { Totals, view }
 
 const ann = Caller(1)
@@ -115,4 +117,106 @@ test "the manager agrees with a plain list of holders" (
       if answer is :freeing(freeing) and freeing is not :freed { expect after == before }
     }
   }
+}
+
+// This is so small that the workers keep running out, and taking each other's clusters.
+const cramped = Swap { layout: Layout { slots: 5, cluster_size: 2, stripes: 2 }, workers: 3 }
+
+// Runs each worker's requests on a thread of its own, and expects that some order of all the calls
+// explains their answers and what the device holds afterward.
+fn expect_sequential(scripts: [List<Request>]) {
+  with Shards = cramped.new_shards() {
+    record = simulate(only: [], () => cores.map([0, 1, 2], worker => {
+      scripts[worker].map(request => recorded_call(worker, request))
+    }))
+
+    calls = concurrency_check.merge(record + [[recorded_call(0, :inspect)]])
+    expect calls.all(call => call.result is not none)
+    violation = concurrency_check.find_violation(Model.new(5), calls, (edit model, call) => {
+      call.result is some(answer) and model.accepts(call.request, answer)
+    })
+
+    expect violation is none
+    expect cramped.snapshot().find_fault(5) is none
+  }
+}
+
+fn recorded_call(worker: Size, request: Request) -> concurrency_check.Call<Request, Answer> {
+  concurrency_check.call(request, Timing {}, step => perform(cramped, worker, step))
+}
+
+type Script = List<Request> where it.size <= 6
+
+test "concurrent calls match some sequential order" (a: Script, b: Script, c: Script) {
+  expect_sequential([a, b, c])
+}
+
+test "frees that chase a moving cluster match some sequential order" {
+  expect_sequential([
+    [:allocate(:ann), :give_back, :allocate(:ann), :give_back, :allocate(:ann)],
+    [:allocate(:ann), :allocate(:ann), :free(:ann, 0), :allocate(:bo), :allocate(:bo)],
+    [:free(:ann, 0), :free(:ann, 2), :allocate(:bo), :free(:ann, 0), :free(:ann, 4)],
+  ])
+}
+
+test "workers that race for the last slots match some sequential order" {
+  expect_sequential(List.filled(3, [:allocate(:ann), :give_back, :allocate(:ann), :inspect]))
+}
+
+// What the callers believe that they hold, which the manager never sees.
+type Receipts { held: List<(Slot, Caller)> = [] }
+
+fn Receipts.add(edit self, slot: Slot, caller: Caller) { @held.push((slot, caller)) }
+
+fn Receipts.remove(edit self, slot: Slot, caller: Caller) {
+  @held.retain(entry => entry != (slot, caller))
+}
+
+fn Receipts.list(self) -> List<(Slot, Caller)> uses nothing { @held }
+
+locked port Held = Receipts { add, remove, list }
+
+// Every slot has one place, and a caller's slot isn't also another's, or waiting in a cache.
+fn has_single_owners() -> Bool {
+  snapshot = cramped.snapshot()
+  snapshot.find_fault(5) is none
+    and Held.list().all(((slot, caller)) => snapshot.holders()[slot] == caller)
+}
+
+fn adds_up() -> Bool {
+  totals = cramped.snapshot().totals()
+  totals.allocated + totals.cached + totals.free == 5
+}
+
+// Allocates three slots if it can, and frees them, with a give-back and a second free thrown in.
+fn churn(worker: Size) {
+  caller = Caller(u32(worker))
+  var mine = List<Slot>()
+  for round in 0..3 {
+    if cramped.allocate(worker, caller) is some(slot) {
+      Held.add(slot, caller)
+      mine.push(slot)
+    }
+
+    if round == worker { cramped.give_back((worker + 1) % 3) }
+  }
+
+  for slot in mine {
+    Held.remove(slot, caller)
+    expect cramped.free(worker, caller, slot) == :freed
+    expect cramped.free(worker, caller, slot) != :freed
+  }
+}
+
+test "at every step, each slot has one owner and the slots add up"
+    with Shards = cramped.new_shards(), Held = Receipts {} {
+  always(
+    () => has_single_owners() and adds_up(),
+    () => {
+      simulate(only: [], () => cores.each(3, worker => churn(worker)))
+    },
+  )
+
+  for worker in 0..3 { cramped.give_back(worker) }
+  expect cramped.snapshot().clusters.all(cluster => cluster.place == :pooled(:wholly_free))
 }
