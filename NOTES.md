@@ -9,9 +9,10 @@
   cluster, and is refused at once if it isn't allocated, so other threads have to be able to reach
   a cached cluster. Each cache therefore has a lock of its own. Handing out a slot takes only that
   lock, and never one of the pool's.
-- **When are free clusters "short"?** The spec gives no threshold. A thread that finds no wholly
-  free cluster draws a partly used one from the pool, and the threads give theirs back once the
-  pool has none of those either. Giving back any sooner would only move clusters to and fro.
+- **When are free clusters "short"?** The spec gives no threshold. All threads give theirs back
+  when one that has used up a wholly free cluster finds no other. From then on they draw partly used
+  clusters, and give those back whenever the pool has nothing left to lend. The thread that's short
+  makes the move for the others, so an idle thread holds nobody up.
 
 ## Rules that must always hold
 1. No slot is ever held by two owners at once, where an owner is a caller or a thread's cache.

@@ -5,7 +5,12 @@ import ./layout { Slot }
 import ./snapshot { ClusterView }
 import ./stripe { Lookup, Stripe, Want }
 
-pub type Shard = stripe(Stripe) | cache(Cluster?)
+pub type Shard = stripe(Stripe) | cache(Cached?)
+
+pub type Cached { cluster: Cluster, drawn_as: Want }
+
+// Which cluster a cache has, and what kind it was when the worker drew it.
+pub data Loan { first: Slot, drawn_as: Want }
 
 // The first argument of each operation picks the shard.
 pub locked port Shards = Shard {
@@ -15,7 +20,7 @@ pub locked port Shards = Shard {
   view_pooled,
   fill,
   drain,
-  cached_cluster,
+  loan,
   allocate_cached,
   free_cached,
   view_cached,
@@ -28,9 +33,9 @@ fn Shard.as_stripe(self) -> edit Stripe {
   }
 }
 
-fn Shard.as_cache(self) -> edit Cluster? {
+fn Shard.as_cache(self) -> edit Cached? {
   match edit self {
-    :cache(cluster) => cluster
+    :cache(cached) => cached
     :stripe(_) => panic("a stripe was used as a cache")
   }
 }
@@ -49,31 +54,36 @@ fn Shard.free_pooled(edit self, _key: Int, index: Size, caller: Caller, slot: Sl
 
 fn Shard.view_pooled(self, _key: Int) -> List<ClusterView> uses nothing { @as_stripe().views() }
 
-fn Shard.fill(edit self, _key: Int, take cluster: Cluster) {
+fn Shard.fill(edit self, _key: Int, take cluster: Cluster, drawn_as: Want) {
   :cache(none) = self else panic("only an empty cache can be filled")
-  self = :cache(cluster)
+  self = :cache(Cached { cluster, drawn_as })
 }
 
 fn Shard.drain(edit self, _key: Int) -> Cluster? {
-  :cache(cluster) = replace(edit self, :cache(none)) else panic("a stripe was used as a cache")
-  cluster
+  match replace(edit self, :cache(none)) {
+    :cache(some(Cached { cluster, .. })) => cluster
+    :cache(none) => none
+    :stripe(_) => panic("a stripe was used as a cache")
+  }
 }
 
-// Returns the first slot of the cluster that's in the cache.
-fn Shard.cached_cluster(self, _key: Int) -> Slot? { @as_cache()?.first }
+fn Shard.loan(self, _key: Int) -> Loan? {
+  cached = try @as_cache()
+  Loan { first: cached.cluster.first, drawn_as: cached.drawn_as }
+}
 
 fn Shard.allocate_cached(edit self, _key: Int, caller: Caller) -> Slot? {
-  edit cluster = @as_cache() else return none
-  cluster.allocate(caller)
+  edit cached = @as_cache() else return none
+  cached.cluster.allocate(caller)
 }
 
 // Returns none if the slot's cluster isn't in this cache.
 fn Shard.free_cached(edit self, _key: Int, caller: Caller, slot: Slot) -> Freeing? {
-  edit cluster = @as_cache() else return none
-  if cluster.has(slot) { cluster.free(caller, slot) } else { none }
+  edit cached = @as_cache() else return none
+  if cached.cluster.has(slot) { cached.cluster.free(caller, slot) } else { none }
 }
 
 fn Shard.view_cached(self, _key: Int, worker: Size) -> ClusterView? uses nothing {
-  cluster = try @as_cache()
+  cluster = (try @as_cache()).cluster
   ClusterView { first: cluster.first, holders: cluster.holders, place: :cached(worker) }
 }

@@ -2,7 +2,7 @@
 // worker's cache, and only moves in an `atomic` block that holds both.
 import ./cluster { Caller, Freeing }
 import ./layout { Count, Layout, Slot }
-import ./shards { Shard, Shards }
+import ./shards { Loan, Shard, Shards }
 import ./snapshot { ClusterView, Snapshot }
 import ./stripe { Stripe, Want }
 
@@ -31,22 +31,36 @@ pub fn Swap.allocate(self, worker: Size, caller: Caller) -> Slot? {
 
 // Replaces the worker's used-up cluster with the best one in the pool, and allocates from that.
 fn Swap.refill(self, worker: Size, caller: Caller) -> Slot? {
+  previous = @give_back(worker)
+
   // Each worker goes round the stripes from where it left off, which keeps them apart.
-  start = if @give_back(worker) is some(stripe) { stripe + 1 } else { worker }
-  for want in Want.all {
-    for step in 0..@layout.stripes {
-      stripe = (start + step) % @layout.stripes
-      slot = atomic Shards[@cache_key(worker), stripe] { @draw(stripe, want, worker, caller) }
-      if slot is not none { return slot }
-    }
+  start = if previous is some(loan) { @layout.home_of(loan.first).stripe + 1 } else { worker }
+  if @search(start, :wholly_free, worker, caller) is some(slot) { return slot }
+
+  // Clusters are recalled when the wholly free ones run out, and again only if the pool is empty.
+  // A fragmented device seldom has a wholly free one, so a recall each time would stall everyone.
+  has_just_run_short = previous?.drawn_as == :wholly_free
+  if not has_just_run_short and @search(start, :partly_used, worker, caller) is some(slot) {
+    return slot
   }
 
-  atomic Shards { @reclaim(worker, caller) }
+  atomic Shards { @recall(worker, caller) }
+}
+
+// Draws a cluster of this kind from the first stripe that has one.
+fn Swap.search(self, start: Size, want: Want, worker: Size, caller: Caller) -> Slot? {
+  for step in 0..@layout.stripes {
+    stripe = (start + step) % @layout.stripes
+    slot = atomic Shards[@cache_key(worker), stripe] { @draw(stripe, want, worker, caller) }
+    if slot is not none { return slot }
+  }
+
+  none
 }
 
 // Has every worker give its cluster back, and then draws one. The caller holds every lock, so if
 // there's none to draw, the device really is full.
-fn Swap.reclaim(self, worker: Size, caller: Caller) -> Slot? {
+fn Swap.recall(self, worker: Size, caller: Caller) -> Slot? {
   for other in 0..@workers { @send_home(other) }
   for want in Want.all {
     for stripe in 0..@layout.stripes {
@@ -62,23 +76,21 @@ fn Swap.reclaim(self, worker: Size, caller: Caller) -> Slot? {
 fn Swap.draw(self, stripe: Size, want: Want, worker: Size, caller: Caller) -> Slot? {
   var cluster = try Shards.lend(stripe, want, worker)
   slot = cluster.allocate(caller) else panic("a full cluster was lent")
-  Shards.fill(@cache_key(worker), cluster)
+  Shards.fill(@cache_key(worker), cluster, want)
   slot
 }
 
-// Returns the worker's cluster to the pool. If it had one, the result is the stripe that it went
-// to.
-pub fn Swap.give_back(self, worker: Size) -> ignorable Size? {
+// Gives the worker's cluster back to the pool, and says which it was. Any thread can call this.
+pub fn Swap.give_back(self, worker: Size) -> ignorable Loan? {
   cache = @cache_key(worker)
-  first = try Shards.cached_cluster(cache)
-  stripe = @layout.home_of(first).stripe
-  atomic Shards[cache, stripe] {
+  loan = try Shards.loan(cache)
+  atomic Shards[cache, @layout.home_of(loan.first).stripe] {
     // Another thread may have emptied the cache before the locks were taken.
-    if Shards.cached_cluster(cache) != first { return none }
+    if Shards.loan(cache) != loan { return none }
     @send_home(worker)
   }
 
-  stripe
+  loan
 }
 
 // Moves the worker's cluster, if it has one, to its home stripe. The caller holds both locks.

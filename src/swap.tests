@@ -40,7 +40,7 @@ test "a freed slot goes back to its cluster in another worker's cache"
 test "a partly used cluster is drawn only when no cluster is wholly free"
     with Shards = small.new_shards() {
   expect allocate_many(0, 1) == [0]
-  expect small.give_back(0) == 0
+  expect small.give_back(0) == Loan { first: 0, drawn_as: :wholly_free }
   expect small.give_back(0) is none
   expect allocate_many(1, 9) == [4, 5, 6, 7, 8, 9, 10, 11, 1]
 }
@@ -71,7 +71,7 @@ test "a snapshot shows where each cluster is, and who holds its slots"
   expect small.snapshot().totals() == Totals { allocated: 4, cached: 3, free: 5 }
 }
 
-test "when the pool runs out, workers give back their partly used clusters"
+test "when free clusters run out, workers give back their partly used clusters"
     with Shards = small.new_shards() {
   expect allocate_many(0, 1) == [0]
   expect allocate_many(1, 1) == [4]
@@ -81,6 +81,24 @@ test "when the pool runs out, workers give back their partly used clusters"
     view(4, "x...", :pooled(:partly_used)),
     view(8, "xxxx", :pooled(:full)),
   ]
+}
+
+test "clusters are recalled once as free ones run out, and again when the pool is empty"
+    with Shards = small.new_shards() {
+  expect allocate_many(0, 1) == [0]
+  expect allocate_many(1, 8) == [4, 5, 6, 7, 8, 9, 10, 11]
+  expect small.free(1, ann, 4) == :freed
+
+  // Worker 0 gives its cluster back, although the pool has a partly used one.
+  expect allocate_many(1, 1) == [1]
+  expect Shards.loan(small.cache_key(0)) is none
+
+  // Drawing the other partly used cluster leaves worker 1's alone.
+  expect allocate_many(2, 1) == [4]
+  expect Shards.loan(small.cache_key(1)) == Loan { first: 0, drawn_as: :partly_used }
+
+  expect allocate_many(2, 1) == [2]
+  expect Shards.loan(small.cache_key(1)) is none
 }
 
 test "one worker can fill the device, whatever the others have cached"
