@@ -1,7 +1,7 @@
 // How a swap device is divided into clusters, and how the clusters are spread over the pool.
 
 pub type Slot = Size
-pub type Count = Size where it >= 1
+pub type Count = Int where it >= 1
 
 // The pool is split into stripes, each with a lock of its own, and the clusters are dealt to them
 // in turn. The last cluster is short if `cluster_size` doesn't divide `slots`.

@@ -1,12 +1,29 @@
 // These tests run the real main on a simulated machine.
-import server/scenarios { CommandResult, run_command }
+import server/scenarios { run_command }
 
 fn with_tool(scene: fn()) { scenarios.run(main, autostart: false, scene) }
 
-test "it describes the device" with scenarios {
+test "it runs a load" with scenarios {
   with_tool(() => {
-    expect run_command("--slots 10 --cluster-size 4")
-      == CommandResult { stdout: "10 slots in 3 clusters\n" }
-    expect run_command("--slots 0").exit_code == 2
+    result = run_command("--slots 10 --cluster-size 4 --workers 2 --operations 1 --batch 1")
+    expect result.exit_code == 0 and result.stdout.contains("allocated: 2")
+  })
+}
+
+test "a number that's out of range is refused" with scenarios {
+  option = each(
+    "--workers 0",
+    "--workers 257",
+    "--slots 0",
+    "--cluster-size 0",
+    "--stripes 0",
+    "--operations -1",
+    "--fill 0",
+    "--batch 0",
+  )
+  with_tool(() => {
+    result = run_command(option)
+    expect result.exit_code == 2 and result.stdout == ""
+    expect result.stderr.contains(option.cut(' ').0)
   })
 }

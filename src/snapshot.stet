@@ -10,12 +10,21 @@ pub data ClusterView { first: Slot, holders: List<Caller?>, place: Place }
 // Every cluster that was found in a cache or a stripe, in the order of their slots.
 pub data Snapshot { clusters: List<ClusterView> }
 
-pub type Fault = two_owners(Slot) | lost(Slot) | beyond_device(Slot) | miscounted(first: Slot)
+// A broken rule, which only a bug in the manager can cause.
+pub type Fault =
+  | two_owners(Slot)
+  | wrong_holder(Slot)
+  | freed_twice(Slot)
+  | lost(Slot)
+  | beyond_device(Slot)
+  | miscounted(first: Slot)
 
-Fault is Shown {
+pub Fault is Shown {
   fn text(self) -> LogLine {
     match self {
       :two_owners(slot) => "slot {slot} has two owners"
+      :wrong_holder(slot) => "the device and the workers disagree on who holds slot {slot}"
+      :freed_twice(slot) => "slot {slot} was freed twice"
       :lost(slot) => "slot {slot} is neither allocated, cached nor free"
       :beyond_device(slot) => "slot {slot} is beyond the end of the device"
       :miscounted(first) => "the cluster at slot {first} is counted under the wrong usage"
