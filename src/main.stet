@@ -7,34 +7,35 @@ import ./swap { Swap }
 // The runtime starts no more threads than this.
 type Workers = Int where 1 <= it <= 256
 
+// A worker may search every stripe for a wholly free cluster, so having many makes that slow.
+const most_default_stripes = 16
+
 // Drives a simulated swap device from many threads, and reports how it coped.
 data Options {
   workers: Workers = 4,          // threads, each with a cache of its own
   slots: Count = 262_144,        // slots on the device
   cluster_size: Count = 256,     // slots in a cluster
-  stripes: Count = 32,           // separately locked parts of the shared pool
+  stripes: Count?,               // locks in the pool (by default one a worker, up to 16)
   operations: Size = 1_000_000,  // allocations and frees for each worker
   fill: Count = 90,              // percent of the device that the workers try to hold
-  batch: Count = 32,             // most slots that are allocated, and later freed, together
+  batch: Count = 32,             // most slots that are allocated, and freed, together
   seed: Int = 1,                 // seed for the workers' random choices
 }
 
 Options is cli.Cli
 
-fn main() -> u8 {
-  Options {
-    workers,
-    slots,
-    cluster_size,
-    stripes,
-    operations,
-    fill,
-    batch,
-    seed,
-  } = cli.read<Options>("swapsim") catch e { return cli.report(e) }
+fn Options.swap(self) -> Swap {
+  stripes = @stripes else min(@workers, most_default_stripes)
+  Swap { layout: Layout { slots: @slots, cluster_size: @cluster_size, stripes }, workers: @workers }
+}
 
-  swap = Swap { layout: Layout { slots, cluster_size, stripes }, workers }
-  outcome = load.run(swap, Load { operations, fill, batch, seed }) catch fault {
+fn Options.load(self) -> Load {
+  Load { operations: @operations, fill: @fill, batch: @batch, seed: @seed }
+}
+
+fn main() -> u8 {
+  options = cli.read<Options>("swapsim") catch e { return cli.report(e) }
+  outcome = load.run(options.swap(), options.load()) catch fault {
     return io.report(1, "swapsim: a rule was broken: {fault}")
   }
 

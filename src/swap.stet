@@ -32,25 +32,21 @@ pub fn Swap.allocate(self, worker: Size, caller: Caller) -> Slot? {
 // Replaces the worker's used-up cluster with the best one in the pool, and allocates from that.
 fn Swap.refill(self, worker: Size, caller: Caller) -> Slot? {
   previous = @give_back(worker)
-
-  // Each worker goes round the stripes from where it left off, which keeps them apart.
-  start = if previous is some(loan) { @layout.home_of(loan.first).stripe + 1 } else { worker }
-  if @search(start, :wholly_free, worker, caller) is some(slot) { return slot }
+  if @search(:wholly_free, worker, caller) is some(slot) { return slot }
 
   // Clusters are recalled when the wholly free ones run out, and again only if the pool is empty.
   // A fragmented device seldom has a wholly free one, so a recall each time would stall everyone.
   has_just_run_short = previous?.drawn_as == :wholly_free
-  if not has_just_run_short and @search(start, :partly_used, worker, caller) is some(slot) {
-    return slot
-  }
+  if not has_just_run_short and @search(:partly_used, worker, caller) is some(slot) { return slot }
 
   atomic Shards { @recall(worker, caller) }
 }
 
-// Draws a cluster of this kind from the first stripe that has one.
-fn Swap.search(self, start: Size, want: Want, worker: Size, caller: Caller) -> Slot? {
+// Draws a cluster of this kind from the first stripe that has one. Each worker begins at a stripe
+// of its own, so most of its slots come from there, and its frees seldom meet another worker's.
+fn Swap.search(self, want: Want, worker: Size, caller: Caller) -> Slot? {
   for step in 0..@layout.stripes {
-    stripe = (start + step) % @layout.stripes
+    stripe = (worker + step) % @layout.stripes
     slot = atomic Shards[@cache_key(worker), stripe] { @draw(stripe, want, worker, caller) }
     if slot is not none { return slot }
   }

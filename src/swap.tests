@@ -46,13 +46,13 @@ test "a partly used cluster is drawn only when no cluster is wholly free"
 }
 
 test "a slot that isn't the caller's can't be freed" with Shards = small.new_shards() {
-  expect allocate_many(0, 5) == [0, 1, 2, 3, 4]
+  expect allocate_many(0, 5) == [0, 1, 2, 3, 8]
   worker = each(0, 1)
-  for slot in [5, 8, 12, -1, Int.max_value(), Int.min_value()] {
+  for slot in [4, 9, 12, -1, Int.max_value(), Int.min_value()] {
     expect small.free(worker, ann, slot) == :not_allocated
   }
 
-  for slot in [0, 4] {
+  for slot in [0, 8] {
     expect small.free(worker, bo, slot) == :held_by_another
     expect small.free(worker, ann, slot) == :freed
     expect small.free(worker, ann, slot) == :not_allocated
@@ -61,12 +61,12 @@ test "a slot that isn't the caller's can't be freed" with Shards = small.new_sha
 
 test "a snapshot shows where each cluster is, and who holds its slots"
     with Shards = small.new_shards() {
-  expect allocate_many(0, 5) == [0, 1, 2, 3, 4]
+  expect allocate_many(0, 5) == [0, 1, 2, 3, 8]
   expect small.free(1, ann, 1) == :freed
   expect small.snapshot().clusters == [
     view(0, "x.xx", :pooled(:partly_used)),
-    view(4, "x...", :cached(0)),
-    view(8, "....", :pooled(:wholly_free)),
+    view(4, "....", :pooled(:wholly_free)),
+    view(8, "x...", :cached(0)),
   ]
   expect small.snapshot().totals() == Totals { allocated: 4, cached: 3, free: 5 }
 }
