@@ -1,7 +1,9 @@
 // How a swap device is divided into clusters, and how the clusters are spread over the pool.
 
 pub type Slot = Size
-pub type Count = Int where it >= 1
+
+// With pages of 4 KB, this many slots make a device of 16 TB.
+pub type Count = Int where 1 <= it <= 1 << 32
 
 // The pool is split into stripes, each with a lock of its own, and the clusters are dealt to them
 // in turn. The last cluster is short if `cluster_size` doesn't divide `slots`.

@@ -1,4 +1,4 @@
-import ./layout { Layout }
+import ./layout { Count, Layout }
 import ./snapshot { view }
 
 fn device(slots: Count, workers: Count) -> Swap {
@@ -11,6 +11,9 @@ test "each worker makes its operations, and holds what it hasn't freed" (seed: u
   tally = outcome.tally
   expect tally.allocated + tally.device_full + tally.freed == 75
   expect outcome.snapshot.totals().allocated == tally.allocated - tally.freed
+
+  traffic = outcome.traffic
+  expect traffic.local_allocations + traffic.whole_draws + traffic.partial_draws == tally.allocated
 }
 
 test "the workers settle near the fill that was asked for" {
@@ -24,8 +27,8 @@ test "a fill of over 100% runs into the end of the device" {
   expect outcome.tally.device_full > 0
 }
 
-fn holding(number: Size, take slots: List<Slot>) -> Worker {
-  Worker { number, rng: random.new(0), batches: [slots] }
+fn holding(number: Size, take slots: List<Slot>) -> Driver {
+  Driver { ..Driver(device(4, 2), number, 0), batches: [slots] }
 }
 
 test "the audit finds workers that disagree with the device, or with each other" {

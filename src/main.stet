@@ -1,7 +1,7 @@
 import cli
 import io
 import ./layout { Count, Layout }
-import ./load { Load }
+import ./load { Load, Positive }
 import ./swap { Swap }
 
 // The runtime starts no more threads than this.
@@ -17,8 +17,8 @@ data Options {
   cluster_size: Count = 256,     // slots in a cluster
   stripes: Count?,               // locks in the pool (by default one a worker, up to 16)
   operations: Size = 1_000_000,  // allocations and frees for each worker
-  fill: Count = 90,              // percent of the device that the workers try to hold
-  batch: Count = 32,             // most slots that are allocated, and freed, together
+  fill: Positive = 90,           // percent of the device that the workers try to hold
+  batch: Positive = 32,          // most slots that are allocated, and freed, together
   seed: Int = 1,                 // seed for the workers' random choices
 }
 
@@ -39,6 +39,6 @@ fn main() -> u8 {
     return io.report(1, "swapsim: a rule was broken: {fault}")
   }
 
-  Console.print("{outcome.tally} in {outcome.elapsed}")
+  Console.print("{outcome.tally} {outcome.traffic} in {outcome.elapsed}")
   0
 }

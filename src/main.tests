@@ -15,6 +15,7 @@ test "a number that's out of range is refused" with scenarios {
     "--workers 0",
     "--workers 257",
     "--slots 0",
+    "--slots 922337203685477580",
     "--cluster-size 0",
     "--stripes 0",
     "--operations -1",

@@ -19,16 +19,17 @@ pub type Answer =
 pub fn caller_of(process: Process) -> Caller { Caller(u32(Int(process))) }
 
 // Makes the request of the real manager.
-pub fn perform(swap: Swap, worker: Size, request: Request) -> Answer {
+pub fn perform(swap: Swap, number: Size, request: Request) -> Answer {
+  var worker = swap.worker(number)
   match request {
-    :allocate(process) => if swap.allocate(worker, caller_of(process)) is some(slot) {
+    :allocate(process) => if worker.allocate(caller_of(process)) is some(slot) {
       :allocated(slot)
     } else {
       :device_full
     }
-    :free(process, slot) => :freeing(swap.free(worker, caller_of(process), slot))
+    :free(process, slot) => :freeing(worker.free(caller_of(process), slot))
     :give_back => {
-      swap.give_back(worker)
+      worker.give_back()
       :given_back
     }
     :inspect => :holders(swap.snapshot().holders())

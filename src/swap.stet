@@ -4,9 +4,9 @@ import ./cluster { Caller, Freeing }
 import ./layout { Count, Layout, Slot }
 import ./shards { Loan, Shard, Shards }
 import ./snapshot { ClusterView, Snapshot }
-import ./stripe { Stripe, Want }
+import ./stripe { Lookup, Stripe, Want }
+import ./traffic { Traffic }
 
-// Workers are numbered from 0. Only one thread at a time may allocate as each of them.
 pub data Swap { layout: Layout, workers: Count }
 
 // Returns the state of an unused device, to provide `Shards` with.
@@ -24,95 +24,6 @@ fn Swap.cache_key(self, worker: Size) -> Int {
   @layout.stripes + worker
 }
 
-// Returns none only if, at some moment during the call, every slot was allocated.
-pub fn Swap.allocate(self, worker: Size, caller: Caller) -> Slot? {
-  Shards.allocate_cached(@cache_key(worker), caller) else @refill(worker, caller)
-}
-
-// Replaces the worker's used-up cluster with the best one in the pool, and allocates from that.
-fn Swap.refill(self, worker: Size, caller: Caller) -> Slot? {
-  previous = @give_back(worker)
-  if @search(:wholly_free, worker, caller) is some(slot) { return slot }
-
-  // Clusters are recalled when the wholly free ones run out, and again only if the pool is empty.
-  // A fragmented device seldom has a wholly free one, so a recall each time would stall everyone.
-  has_just_run_short = previous?.drawn_as == :wholly_free
-  if not has_just_run_short and @search(:partly_used, worker, caller) is some(slot) { return slot }
-
-  atomic Shards { @recall(worker, caller) }
-}
-
-// Draws a cluster of this kind from the first stripe that has one. Each worker begins at a stripe
-// of its own, so most of its slots come from there, and its frees seldom meet another worker's.
-fn Swap.search(self, want: Want, worker: Size, caller: Caller) -> Slot? {
-  for step in 0..@layout.stripes {
-    stripe = (worker + step) % @layout.stripes
-    slot = atomic Shards[@cache_key(worker), stripe] { @draw(stripe, want, worker, caller) }
-    if slot is not none { return slot }
-  }
-
-  none
-}
-
-// Has every worker give its cluster back, and then draws one. The caller holds every lock, so if
-// there's none to draw, the device really is full.
-fn Swap.recall(self, worker: Size, caller: Caller) -> Slot? {
-  for other in 0..@workers { @send_home(other) }
-  for want in Want.all {
-    for stripe in 0..@layout.stripes {
-      if @draw(stripe, want, worker, caller) is some(slot) { return slot }
-    }
-  }
-
-  none
-}
-
-// Moves a cluster from the stripe to the worker's empty cache, and allocates from it before anyone
-// can take it away. The caller holds both locks.
-fn Swap.draw(self, stripe: Size, want: Want, worker: Size, caller: Caller) -> Slot? {
-  var cluster = try Shards.lend(stripe, want, worker)
-  slot = cluster.allocate(caller) else panic("a full cluster was lent")
-  Shards.fill(@cache_key(worker), cluster, want)
-  slot
-}
-
-// Gives the worker's cluster back to the pool, and says which it was. Any thread can call this.
-pub fn Swap.give_back(self, worker: Size) -> ignorable Loan? {
-  cache = @cache_key(worker)
-  loan = try Shards.loan(cache)
-  atomic Shards[cache, @layout.home_of(loan.first).stripe] {
-    // Another thread may have emptied the cache before the locks were taken.
-    if Shards.loan(cache) != loan { return none }
-    @send_home(worker)
-  }
-
-  loan
-}
-
-// Moves the worker's cluster, if it has one, to its home stripe. The caller holds both locks.
-fn Swap.send_home(self, worker: Size) {
-  cluster = Shards.drain(@cache_key(worker)) else return
-  home = @layout.home_of(cluster.first)
-  Shards.take_back(home.stripe, home.index, cluster)
-}
-
-// Frees one of the caller's slots. Any worker can, whichever one allocated it.
-pub fn Swap.free(self, worker: Size, caller: Caller, slot: Int) -> Freeing {
-  if not @layout.has(slot) { return :not_allocated }
-  if Shards.free_cached(@cache_key(worker), caller, slot) is some(freeing) { return freeing }
-
-  home = @layout.home_of(slot)
-  loop {
-    borrower = match Shards.free_pooled(home.stripe, home.index, caller, slot) {
-      :answered(freeing) => return freeing
-      :lent(borrower) => borrower
-    }
-
-    // If the cluster has left that cache meanwhile, its stripe knows where it went.
-    if Shards.free_cached(@cache_key(borrower), caller, slot) is some(freeing) { return freeing }
-  }
-}
-
 // Copies the whole device, and holds every worker up meanwhile.
 pub fn Swap.snapshot(self) -> Snapshot {
   var clusters = List<ClusterView>()
@@ -125,4 +36,143 @@ pub fn Swap.snapshot(self) -> Snapshot {
 
   clusters.sort_by(cluster => cluster.first)
   Snapshot { clusters }
+}
+
+// A thread's way in to the manager. Only one thread at a time may allocate under each number.
+pub type Worker { swap: Swap, number: Size, cache: Int, pub readonly traffic: Traffic = Traffic {} }
+
+// Workers are numbered from 0.
+pub fn Swap.worker(self, number: Size) -> Worker {
+  Worker { swap: self, number, cache: @cache_key(number) }
+}
+
+// Returns none only if, at some moment during the call, every slot was allocated.
+pub fn Worker.allocate(edit self, caller: Caller) -> Slot? {
+  slot = Shards.allocate_cached(@cache, caller) else return @refill(caller)
+  @traffic.local_allocations += 1
+  slot
+}
+
+// Replaces the used-up cluster with the best one in the pool, and allocates from that.
+fn Worker.refill(edit self, caller: Caller) -> Slot? {
+  previous = @give_back()
+  if @search(:wholly_free, caller) is some(slot) { return slot }
+
+  // Clusters are recalled when the wholly free ones run out, and again only if the pool is empty.
+  // A fragmented device seldom has a wholly free one, so a recall each time would stall everyone.
+  has_just_run_short = previous?.drawn_as == :wholly_free
+  if not has_just_run_short and @search(:partly_used, caller) is some(slot) { return slot }
+
+  @recall(caller)
+}
+
+// Draws a cluster of this kind from the first stripe that has one. Each worker begins at a stripe
+// of its own, so most of its slots come from there, and its frees seldom meet another worker's.
+fn Worker.search(edit self, want: Want, caller: Caller) -> Slot? {
+  for step in 0..@swap.layout.stripes {
+    stripe = (@number + step) % @swap.layout.stripes
+    asked = @traffic.ask_for_lock()
+    atomic Shards[@cache, stripe] {
+      @traffic.got_lock(asked)
+      if @draw(stripe, want, caller) is some(slot) { return slot }
+    }
+  }
+
+  none
+}
+
+// Has every worker give its cluster back, and then draws one. This holds every lock, so if there's
+// none to draw, the device really is full.
+fn Worker.recall(edit self, caller: Caller) -> Slot? {
+  @traffic.recalls += 1
+  asked = @traffic.ask_for_lock()
+  atomic Shards {
+    @traffic.got_lock(asked)
+    for other in 0..@swap.workers {
+      if @swap.send_home(other) { @traffic.recalled_clusters += 1 }
+    }
+
+    for want in Want.all {
+      for stripe in 0..@swap.layout.stripes {
+        if @draw(stripe, want, caller) is some(slot) { return slot }
+      }
+    }
+  }
+
+  none
+}
+
+// Moves a cluster from the stripe to the empty cache, and allocates from it before anyone can take
+// it away. The caller holds both locks.
+fn Worker.draw(edit self, stripe: Size, want: Want, caller: Caller) -> Slot? {
+  var cluster = try Shards.lend(stripe, want, @number)
+  slot = cluster.allocate(caller) else panic("a full cluster was lent")
+  Shards.fill(@cache, cluster, want)
+  match want {
+    :wholly_free => @traffic.whole_draws += 1
+    :partly_used => @traffic.partial_draws += 1
+  }
+
+  slot
+}
+
+// Gives the cached cluster back to the pool, and says which it was.
+pub fn Worker.give_back(edit self) -> ignorable Loan? {
+  loan = try Shards.loan(@cache)
+  asked = @traffic.ask_for_lock()
+  atomic Shards[@cache, @swap.layout.home_of(loan.first).stripe] {
+    @traffic.got_lock(asked)
+
+    // Another thread may have emptied the cache before the locks were taken.
+    if Shards.loan(@cache) != loan { return none }
+    @swap.send_home(@number)
+  }
+
+  loan
+}
+
+// Moves a worker's cluster to its home stripe, or returns false if it has none. The caller holds
+// both locks.
+fn Swap.send_home(self, worker: Size) -> ignorable Bool {
+  cluster = Shards.drain(@cache_key(worker)) else return false
+  home = @layout.home_of(cluster.first)
+  Shards.take_back(home.stripe, home.index, cluster)
+  true
+}
+
+// Frees one of the caller's slots. Any worker can, whichever one allocated it.
+pub fn Worker.free(edit self, caller: Caller, slot: Int) -> Freeing {
+  if not @swap.layout.has(slot) { return :not_allocated }
+  if Shards.free_cached(@cache, caller, slot) is some(freeing) { return freeing }
+
+  // If the cluster leaves a cache before this gets there, its stripe knows where it went.
+  loop {
+    match @free_pooled(caller, slot) {
+      :answered(freeing) => return freeing
+      :lent(borrower) => if @free_lent(borrower, caller, slot) is some(freeing) { return freeing }
+    }
+  }
+}
+
+fn Worker.free_pooled(edit self, caller: Caller, slot: Slot) -> Lookup {
+  home = @swap.layout.home_of(slot)
+  asked = @traffic.ask_for_lock()
+  if asked is none {
+    return Shards.free_pooled(home.stripe, home.index, caller, slot)
+  }
+
+  // The block is only there to time the lock. It would double the cost of every other free.
+  atomic Shards[home.stripe] {
+    @traffic.got_lock(asked)
+    Shards.free_pooled(home.stripe, home.index, caller, slot)
+  }
+}
+
+fn Worker.free_lent(edit self, borrower: Size, caller: Caller, slot: Slot) -> Freeing? {
+  cache = @swap.cache_key(borrower)
+  asked = @traffic.ask_for_lock()
+  atomic Shards[cache] {
+    @traffic.got_lock(asked)
+    Shards.free_cached(cache, caller, slot)
+  }
 }

@@ -9,8 +9,19 @@ const bo = Caller(2)
 // Three clusters, which start at slots 0, 4 and 8.
 const small = Swap { layout: Layout { slots: 12, cluster_size: 4, stripes: 2 }, workers: 3 }
 
-fn allocate_many(worker: Size, count: Size) -> List<Slot?> {
-  List.filled_by(count, _ => small.allocate(worker, ann))
+fn allocate_many(number: Size, count: Size) -> List<Slot?> {
+  var worker = small.worker(number)
+  List.filled_by(count, _ => worker.allocate(ann))
+}
+
+fn Swap.free(self, number: Size, caller: Caller, slot: Int) -> Freeing {
+  var worker = @worker(number)
+  worker.free(caller, slot)
+}
+
+fn Swap.give_back(self, number: Size) -> ignorable Loan? {
+  var worker = @worker(number)
+  worker.give_back()
 }
 
 test "each worker takes a whole cluster of its own" with Shards = small.new_shards() {
@@ -111,15 +122,39 @@ test "one worker can fill the device, whatever the others have cached"
   expect allocate_many(1, 2) == [7, none]
 }
 
+test "a worker counts its draws, its recalls and its shared locks"
+    with Shards = small.new_shards() {
+  expect allocate_many(1, 1) == [4]
+  var worker = small.worker(0)
+  for _ in 0..4 { _ = worker.allocate(ann) }
+  expect worker.free(ann, 3) == :freed and worker.allocate(ann) == 3
+  expect worker.traffic == Traffic { local_allocations: 4, whole_draws: 1, shared_locks: 1 }
+
+  // This takes the stripe's lock, and then that of worker 1's cache.
+  expect worker.free(bo, 4) == :held_by_another
+  expect worker.traffic.shared_locks == 3
+
+  // One give-back and a draw, and then a give-back, a search of two stripes and a recall.
+  for _ in 0..5 { _ = worker.allocate(ann) }
+  expect worker.traffic == Traffic {
+    local_allocations: 7,
+    whole_draws: 2,
+    partial_draws: 1,
+    recalls: 1,
+    recalled_clusters: 1,
+    shared_locks: 9,
+  }
+}
+
 type Few = Int where 1 <= it <= 3
 type SlotCount = Int where 1 <= it <= 6
-type Worker = Int where 0 <= it < 3
+type WorkerNumber = Int where 0 <= it < 3
 
 test "the manager agrees with a plain list of holders" (
   slots: SlotCount,
   cluster_size: Few,
   stripes: Few,
-  steps: List<(Worker, Request)>,
+  steps: List<(WorkerNumber, Request)>,
 ) {
   swap = Swap { layout: Layout { slots, cluster_size, stripes }, workers: 3 }
   var model = Model.new(slots)
@@ -207,22 +242,22 @@ fn adds_up() -> Bool {
 }
 
 // Allocates three slots if it can, and frees them, with a give-back and a second free thrown in.
-fn churn(worker: Size) {
-  caller = Caller(u32(worker))
-  var mine = List<Slot>()
+fn churn(number: Size) {
+  caller = Caller(u32(number))
+  var worker = cramped.worker(number), mine = List<Slot>()
   for round in 0..3 {
-    if cramped.allocate(worker, caller) is some(slot) {
+    if worker.allocate(caller) is some(slot) {
       Held.add(slot, caller)
       mine.push(slot)
     }
 
-    if round == worker { cramped.give_back((worker + 1) % 3) }
+    if round == number { cramped.give_back((number + 1) % 3) }
   }
 
   for slot in mine {
     Held.remove(slot, caller)
-    expect cramped.free(worker, caller, slot) == :freed
-    expect cramped.free(worker, caller, slot) != :freed
+    expect worker.free(caller, slot) == :freed
+    expect worker.free(caller, slot) != :freed
   }
 }
 

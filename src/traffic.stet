@@ -1,0 +1,48 @@
+// Counts of how often a worker went beyond its own cache, and how long the locks there took.
+
+// Reading the clock costs more than a free lock does, so only some locks are timed. The number is
+// prime so that it doesn't fall in step with a search of the stripes.
+const timed_one_in = 17
+
+// The clock counts microseconds, so it may tick once even while a free lock is taken.
+pub const long_wait = 2us
+
+pub data Traffic {
+  local_allocations: Int = 0,  // served by the worker's own cache
+  whole_draws: Int = 0,
+  partial_draws: Int = 0,
+  recalls: Int = 0,
+  recalled_clusters: Int = 0,
+  shared_locks: Int = 0,  // An `atomic` block's locks count as one.
+  timed_locks: Int = 0,
+  long_waits: Int = 0,    // among the timed locks
+  waited: Duration = 0s,  // for the timed locks
+}
+
+// Call this just before taking a shared lock, and pass the result to `got_lock` once it's held.
+pub fn Traffic.ask_for_lock(edit self) -> MonotonicTime? {
+  @shared_locks += 1
+  if @shared_locks % timed_one_in == 0 { Clock.monotonic() } else { none }
+}
+
+pub fn Traffic.got_lock(edit self, asked: MonotonicTime?) {
+  if asked is some(start) { @count_wait(Clock.monotonic() - start) }
+}
+
+fn Traffic.count_wait(edit self, wait: Duration) {
+  @timed_locks += 1
+  @waited += wait
+  if wait >= long_wait { @long_waits += 1 }
+}
+
+pub fn Traffic.add(edit self, other: Traffic) {
+  @local_allocations += other.local_allocations
+  @whole_draws += other.whole_draws
+  @partial_draws += other.partial_draws
+  @recalls += other.recalls
+  @recalled_clusters += other.recalled_clusters
+  @shared_locks += other.shared_locks
+  @timed_locks += other.timed_locks
+  @long_waits += other.long_waits
+  @waited += other.waited
+}
