@@ -2,6 +2,7 @@ import cli
 import io
 import ./layout { Count, Layout }
 import ./load { Load, Positive }
+import ./report
 import ./swap { Swap }
 
 // The runtime starts no more threads than this.
@@ -35,10 +36,14 @@ fn Options.load(self) -> Load {
 
 fn main() -> u8 {
   options = cli.read<Options>("swapsim") catch e { return cli.report(e) }
-  outcome = load.run(options.swap(), options.load()) catch fault {
+  swap = options.swap()
+  outcome = load.run(swap, options.load()) catch fault {
     return io.report(1, "swapsim: a rule was broken: {fault}")
   }
 
-  Console.print("{outcome.tally} {outcome.traffic} in {outcome.elapsed}")
+  io.write_stdout(report.text(swap, outcome)) catch e {
+    return io.report(3, "swapsim: the report is incomplete: {e}")
+  }
+
   0
 }

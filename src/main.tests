@@ -3,28 +3,51 @@ import server/scenarios { run_command }
 
 fn with_tool(scene: fn()) { scenarios.run(main, autostart: false, scene) }
 
-test "it runs a load" with scenarios {
+// Returns the first figure in the report's row that has this label.
+fn figure(report: Str, label: Str) -> Str? {
+  row = try report.lines().first_where(line => line.starts_with("  {label}  "))
+  row[2 + label.size..].words().first()
+}
+
+test "each worker takes a cluster, and the rest of it counts as lost" with scenarios {
   with_tool(() => {
-    result = run_command("--slots 10 --cluster-size 4 --workers 2 --operations 1 --batch 1")
-    expect result.exit_code == 0 and result.stdout.contains("allocated: 2")
+    result = run_command("--slots 12 --cluster-size 4 --workers 2 --operations 1")
+    expect result.exit_code == 0 and result.stderr == ""
+    expect figure(result.stdout, "stripes") == "2"
+    expect figure(result.stdout, "allocated") == "2"
+    expect figure(result.stdout, "cached") == "6"
+    expect figure(result.stdout, "free") == "4"
+    expect figure(result.stdout, "in all") == "6"
+  })
+}
+
+test "with no operations, the device stays wholly free" with scenarios {
+  with_tool(() => {
+    result = run_command("--slots 10 --cluster-size 4 --stripes 5 --operations 0")
+    expect result.exit_code == 0
+    expect figure(result.stdout, "stripes") == "5"
+    expect figure(result.stdout, "wholly free clusters") == "3"
+    expect figure(result.stdout, "mean wait in ns") == "-"
   })
 }
 
 test "a number that's out of range is refused" with scenarios {
-  option = each(
-    "--workers 0",
-    "--workers 257",
-    "--slots 0",
-    "--slots 922337203685477580",
-    "--cluster-size 0",
-    "--stripes 0",
-    "--operations -1",
-    "--fill 0",
-    "--batch 0",
+  // The first option is the bad one. The others keep the run short if it's damaged into a good one.
+  arguments = each(
+    "--workers 0 --slots 8 --operations 1",
+    "--workers 257 --slots 8 --operations 1",
+    "--slots 0 --operations 1",
+    "--slots 922337203685477580 --operations 1",
+    "--cluster-size 0 --slots 8 --operations 1",
+    "--stripes 0 --slots 8 --operations 1",
+    "--operations -1 --slots 8",
+    "--fill 0 --slots 8 --operations 1",
+    "--batch 0 --slots 8 --operations 1",
   )
+
   with_tool(() => {
-    result = run_command(option)
+    result = run_command(arguments)
     expect result.exit_code == 2 and result.stdout == ""
-    expect result.stderr.contains(option.cut(' ').0)
+    expect result.stderr.contains(arguments.cut(' ').0)
   })
 }

@@ -1,6 +1,51 @@
 #!/bin/sh
-# Runs the built program, $PROGRAM, in an empty folder.
+# Runs the built program, $PROGRAM, on real threads. It audits each run itself, and exits with 1 if
+# a rule was broken.
 set -eu
 
-"$PROGRAM" | grep -q allocated
-"$PROGRAM" --help | grep -q usage
+run() {
+  arguments=$*
+  "$PROGRAM" "$@" > out
+}
+
+# Prints the first figure in the report's row that has this label.
+figure() { sed -n "s/^  $1  *\([0-9][0-9,]*\).*/\1/p" out | tr -d ,; }
+
+expect() {
+  test "$@" || { echo "with '$arguments', expected $*"; cat out; exit 1; }
+}
+
+# Also checks that the slots add up, and that callers hold just what they haven't freed.
+run_and_count() {
+  run "$@"
+  expect $(($(figure allocated) + $(figure cached) + $(figure free))) -eq "$(figure slots)"
+  expect $(($(figure allocations) - $(figure frees))) -eq "$(figure allocated)"
+}
+
+run_and_count
+expect "$(figure 'refused, as the device was full')" -eq 0
+expect "$(figure 'allocations served locally')" -gt $(($(figure allocations) * 9 / 10))
+expect "$(figure 'drawn partly used')" -gt 0
+expect "$(figure 'recalls under pressure')" -gt 0
+
+# With room to spare, only whole clusters are drawn.
+run_and_count --fill 1 --operations 100000
+expect "$(figure 'drawn partly used')" -eq 0
+
+# There are more workers than clusters, and they want more than there is.
+run_and_count --workers 16 --slots 101 --cluster-size 8 --fill 150 --batch 3 --operations 20000
+expect "$(figure 'refused, as the device was full')" -gt 0
+
+# The most workers, the smallest device, and a large one.
+run_and_count --workers 256 --operations 5000 --fill 100
+run_and_count --slots 1 --operations 10000
+run_and_count --slots 16777216 --operations 2000000
+
+# One worker's run depends only on the seed, apart from its timing.
+run --workers 1 --seed 5 --operations 100000
+sed -n '/^Clusters moved/,$p' out > first
+run --workers 1 --seed 5 --operations 100000
+sed -n '/^Clusters moved/,$p' out | diff first -
+
+run --help
+grep -q usage out

@@ -1,0 +1,99 @@
+// The text that the program prints after a run.
+import ./fragmentation { Fragmentation }
+import ./load { Outcome, Tally }
+import ./snapshot { Totals }
+import ./swap { Swap }
+import ./traffic { Traffic, long_wait }
+
+pub fn text(swap: Swap, outcome: Outcome) -> Text {
+  totals = outcome.snapshot.totals()
+  scatter = fragmentation.measure(outcome.snapshot)
+  [
+    device_section(swap),
+    load_section(outcome.tally, outcome.elapsed),
+    contention_section(outcome.traffic, outcome.tally),
+    draws_section(outcome.traffic),
+    slots_section(totals, swap.layout.slots),
+    fragmentation_section(scatter, totals),
+    losses_section(scatter, totals, swap.layout.slots),
+  ].join("\n")
+}
+
+fn device_section(swap: Swap) -> Text {
+  "Device\n"
+    + row("slots", swap.layout.slots)
+    + row("clusters", swap.layout.cluster_count())
+    + row("stripes", swap.layout.stripes)
+    + row("workers", swap.workers)
+}
+
+fn load_section(tally: Tally, elapsed: Duration) -> Text {
+  operations = tally.allocated + tally.device_full + tally.freed
+  "Load\n"
+    + row("allocations", tally.allocated)
+    + row("refused, as the device was full", tally.device_full)
+    + row("frees", tally.freed)
+    + row("second frees, all refused", tally.refused)
+    + line("milliseconds", ratio(F64(elapsed.micros()), 1000, places: 1))
+    + line("million operations a second", ratio(F64(operations), elapsed.micros(), places: 1))
+}
+
+fn contention_section(traffic: Traffic, tally: Tally) -> Text {
+  waited_ns = F64(traffic.waited.micros()) * 1000.0
+  "Contention\n"
+    + share_row("allocations served locally", traffic.local_allocations, tally.allocated)
+    + row("shared locks taken", traffic.shared_locks)
+    + row("shared locks timed", traffic.timed_locks)
+    + share_row("waits of {long_wait.micros()} us or more", traffic.long_waits, traffic.timed_locks)
+    + line("mean wait in ns", ratio(waited_ns, traffic.timed_locks, places: 0))
+}
+
+fn draws_section(traffic: Traffic) -> Text {
+  "Clusters moved\n"
+    + row("drawn wholly free", traffic.whole_draws)
+    + row("drawn partly used", traffic.partial_draws)
+    + row("recalls under pressure", traffic.recalls)
+    + row("given back in recalls", traffic.recalled_clusters)
+}
+
+fn slots_section(totals: Totals, slots: Int) -> Text {
+  "Slots at the end\n"
+    + share_row("allocated", totals.allocated, slots)
+    + share_row("cached", totals.cached, slots)
+    + share_row("free", totals.free, slots)
+}
+
+fn fragmentation_section(scatter: Fragmentation, totals: Totals) -> Text {
+  "Fragmentation\n"
+    + row("wholly free clusters", scatter.wholly_free)
+    + row("partly used clusters", scatter.partly_used)
+    + row("full clusters", scatter.full)
+    + row("cached clusters", scatter.cached)
+    + row("runs of unallocated slots", scatter.runs)
+    + row("longest run", scatter.longest_run)
+    + line("free slots that are scattered", percent(scatter.stranded, totals.free))
+}
+
+fn losses_section(scatter: Fragmentation, totals: Totals, slots: Int) -> Text {
+  "Slots lost to partial clusters\n"
+    + share_row("in caches", totals.cached, slots)
+    + share_row("in the pool", scatter.stranded, slots)
+    + share_row("in all", totals.cached + scatter.stranded, slots)
+}
+
+fn line(label: Str, value: Str, note: Str = "") -> Text {
+  "  {label.pad_end(32)}{value.pad_start(14)}{note}\n"
+}
+
+fn row(label: Str, count: Int) -> Text { line(label, count.with_commas()) }
+
+fn share_row(label: Str, count: Int, whole: Int) -> Text {
+  line(label, count.with_commas(), percent(count, whole).pad_start(9))
+}
+
+fn percent(part: Int, whole: Int) -> Text { ratio(100.0 * F64(part), whole, places: 1, unit: "%") }
+
+// A dash stands for a ratio that has nothing to divide by.
+fn ratio(amount: F64, count: Int, places: Size, unit: Str = "") -> Text {
+  if count == 0 { "-" } else { "{(amount / F64(count)).to_fixed(places)}{unit}" }
+}

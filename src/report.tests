@@ -1,0 +1,85 @@
+import ./layout { Layout }
+import ./snapshot { Snapshot, view }
+
+test "each figure goes in its own row" {
+  swap = Swap { layout: Layout { slots: 20, cluster_size: 4, stripes: 2 }, workers: 3 }
+  outcome = Outcome {
+    tally: Tally { allocated: 2000, device_full: 8, freed: 1992, refused: 11 },
+    traffic: Traffic {
+      local_allocations: 1900,
+      whole_draws: 60,
+      partial_draws: 40,
+      recalls: 7,
+      recalled_clusters: 9,
+      shared_locks: 850,
+      timed_locks: 50,
+      long_waits: 2,
+      waited: 6us,
+    },
+    elapsed: 2500us,
+    snapshot: Snapshot {
+      clusters: [
+        view(0, ".x..", :pooled(:partly_used)),
+        view(4, "....", :pooled(:wholly_free)),
+        view(8, ".xx.", :cached(0)),
+        view(12, "xxx.", :pooled(:partly_used)),
+        view(16, "x.x.", :pooled(:partly_used)),
+      ],
+    },
+  }
+
+  expect text(swap, outcome) == """
+    Device
+      slots                                       20
+      clusters                                     5
+      stripes                                      2
+      workers                                      3
+
+    Load
+      allocations                              2,000
+      refused, as the device was full              8
+      frees                                    1,992
+      second frees, all refused                   11
+      milliseconds                               2.5
+      million operations a second                1.6
+
+    Contention
+      allocations served locally               1,900    95.0%
+      shared locks taken                         850
+      shared locks timed                          50
+      waits of 2 us or more                        2     4.0%
+      mean wait in ns                            120
+
+    Clusters moved
+      drawn wholly free                           60
+      drawn partly used                           40
+      recalls under pressure                       7
+      given back in recalls                        9
+
+    Slots at the end
+      allocated                                    8    40.0%
+      cached                                       2    10.0%
+      free                                        10    50.0%
+
+    Fragmentation
+      wholly free clusters                         1
+      partly used clusters                         3
+      full clusters                                0
+      cached clusters                              1
+      runs of unallocated slots                    6
+      longest run                                  7
+      free slots that are scattered            60.0%
+
+    Slots lost to partial clusters
+      in caches                                    2    10.0%
+      in the pool                                  6    30.0%
+      in all                                       8    40.0%
+
+    """
+}
+
+test percent {
+  1, 3 => "33.3%"
+  3, 3 => "100.0%"
+  0, 0 => "-"
+}
