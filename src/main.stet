@@ -8,6 +8,9 @@ import ./swap { Swap }
 // The runtime starts no more threads than this.
 type Workers = Int where 1 <= it <= 256
 
+// More stripes than there can be workers would only take memory.
+type Stripes = Int where 1 <= it <= 256
+
 // A worker may search every stripe for a wholly free cluster, so having many makes that slow.
 const most_default_stripes = 16
 
@@ -16,7 +19,7 @@ data Options {
   workers: Workers = 4,          // threads, each with a cache of its own
   slots: Count = 262_144,        // slots on the device
   cluster_size: Count = 256,     // slots in a cluster
-  stripes: Count?,               // locks in the pool (by default one a worker, up to 16)
+  stripes: Stripes?,             // locks in the pool (by default one a worker, up to 16)
   operations: Size = 1_000_000,  // allocations and frees for each worker
   fill: Positive = 90,           // percent of the device that the workers try to hold
   batch: Positive = 32,          // most slots that are allocated, and freed, together

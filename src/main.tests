@@ -40,6 +40,7 @@ test "a number that's out of range is refused" with scenarios {
     "--slots 922337203685477580 --operations 1",
     "--cluster-size 0 --slots 8 --operations 1",
     "--stripes 0 --slots 8 --operations 1",
+    "--stripes 257 --slots 8 --operations 1",
     "--operations -1 --slots 8",
     "--fill 0 --slots 8 --operations 1",
     "--batch 0 --slots 8 --operations 1",
