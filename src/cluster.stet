@@ -23,11 +23,15 @@ pub fn Cluster.new(span: Span) -> Cluster {
   claim result.first == span.first and result.holders.size == span.size
   claim every holder in result.holders { holder is none }
 
-  Cluster {
-    first: span.first,
-    holders: List<Caller?>.filled(span.size, none),
-    vacant: List<Size>.filled_by(span.size, i => span.size - 1 - i),
+  var vacant = List<Size>()
+  for offset in reverse 0..span.size {
+    invariant vacant.size == span.size - offset
+    invariant every at, later in vacant { later == span.size - 1 - at }
+
+    vacant.push(offset)
   }
+
+  Cluster { first: span.first, holders: List<Caller?>.filled(span.size, none), vacant }
 }
 
 pub fn Cluster.has(self, slot: Slot) -> Bool { 0 <= slot - @first < @holders.size }

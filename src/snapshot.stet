@@ -46,6 +46,15 @@ fn ClusterView.is_miscounted(self) -> Bool {
 // Checks that each of the device's slots is in exactly one place, and that the pool counts each
 // cluster as what it is.
 pub fn Snapshot.find_fault(self, slots: Size) -> Fault? {
+  claim if result is none { @clusters.sum(cluster => cluster.holders.size) == slots }
+  claim if result is none {
+    every a in 0..@clusters.size {
+      every b in 0..a {
+        @clusters[b].first + @clusters[b].holders.size <= @clusters[a].first
+      }
+    }
+  }
+
   var next = 0
   for cluster in @clusters {
     if cluster.first < next { return :two_owners(cluster.first) }

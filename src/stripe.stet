@@ -127,6 +127,10 @@ pub fn Stripe.free(edit self, index: Size, caller: Caller, slot: Slot) -> Lookup
 
 // Returns a copy of each cluster that isn't lent.
 pub fn Stripe.views(self) -> List<ClusterView> {
+  claim every view in result {
+    (view.place == :pooled(:wholly_free)) == every holder in view.holders { holder is none }
+  }
+
   var views = List<ClusterView>()
   for index, entry in @entries {
     :pooled(cluster) = entry else continue
