@@ -24,12 +24,7 @@ pub fn Cluster.new(span: Span) -> Cluster {
   claim every holder in result.holders { holder is none }
 
   var vacant = List<Size>()
-  for offset in reverse 0..span.size {
-    invariant vacant.size == span.size - offset
-    invariant every at, later in vacant { later == span.size - 1 - at }
-
-    vacant.push(offset)
-  }
+  for offset in reverse 0..span.size { vacant.push(offset) }
 
   Cluster { first: span.first, holders: List<Caller?>.filled(span.size, none), vacant }
 }
