@@ -37,3 +37,5 @@ test "the audit finds a cluster that's counted as what it isn't" {
   fault = fault_in([view(0, picture, :pooled(counted))])
   if counted == usage { expect fault is none } else { expect fault == :miscounted(0) }
 }
+
+test "a fault names its slot" { expect "{Fault.two_owners(7)}" == "slot 7 has two owners" }

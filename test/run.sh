@@ -49,3 +49,10 @@ sed -n '/^Clusters moved/,$p' out | diff first -
 
 run --help
 grep -q usage out
+
+# A report that can't be written isn't a success.
+if [ -w /dev/full ]; then
+  code=0
+  "$PROGRAM" --operations 1 > /dev/full 2> out || code=$?
+  expect "$code" -eq 3
+fi
