@@ -22,3 +22,15 @@
 5. A freed slot goes back to its own cluster, wherever that cluster is.
 6. Nobody is told that the device is full while a slot is unallocated, even in another thread's
    cache.
+
+## Other rules
+- A slot number outside the device is refused like any other that isn't allocated.
+- If the cluster size doesn't divide the device, the last cluster is short.
+- A cached cluster isn't counted as wholly free, even if all its slots have been freed.
+- Workers keep their slots and their caches when they finish, and the report describes that moment.
+- A worker allocates a batch of 1 to `--batch` slots, or frees one of its batches at random. It
+  leans toward whichever brings it nearer to its equal share of `--fill`.
+- An allocation that finds the device full counts as an operation, and ends its batch. After one
+  freed batch in 16, a worker frees a slot a second time, which doesn't count as one.
+- With one worker, the seed decides everything but the timings. With more, runs differ.
+- A ratio with nothing to divide by is shown as `-`.
