@@ -14,9 +14,11 @@ pub data Loan { first: Slot, drawn_as: Want }
 
 // The first argument of each operation picks the shard.
 pub locked port Shards = Shard {
+  can_lend,
   lend,
   take_back,
   free_pooled,
+  full_stamp,
   view_pooled,
   fill,
   drain,
@@ -40,6 +42,8 @@ fn Shard.as_cache(self) -> edit Cached? {
   }
 }
 
+fn Shard.can_lend(self, _key: Int, want: Want) -> Bool uses nothing { @as_stripe().can_lend(want) }
+
 fn Shard.lend(edit self, _key: Int, want: Want, worker: Size) -> Cluster? {
   @as_stripe().lend(want, worker)
 }
@@ -51,6 +55,8 @@ fn Shard.take_back(edit self, _key: Int, index: Size, take cluster: Cluster) {
 fn Shard.free_pooled(edit self, _key: Int, index: Size, caller: Caller, slot: Slot) -> Lookup {
   @as_stripe().free(index, caller, slot)
 }
+
+fn Shard.full_stamp(self, _key: Int) -> Size? uses nothing { @as_stripe().full_stamp() }
 
 fn Shard.view_pooled(self, _key: Int) -> List<ClusterView> uses nothing { @as_stripe().views() }
 

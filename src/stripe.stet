@@ -16,13 +16,22 @@ pub type Stripe {
   pub readonly entries: List<Entry>,
   pub readonly wholly_free: Set<Int>,  // indexes into `entries`
   pub readonly partly_used: Set<Int>,
-  turn: Size = 0,  // the position in `partly_used` that was lent last
+  turn: Size = 0,                // the position in `partly_used` that was lent last
+  lent: Size = 0,                // the clusters that are in caches now
+  pub readonly stamp: Size = 0,  // the frees that have changed a cluster's usage
 }
   // A cluster is counted as wholly free exactly when it's in the pool and nobody holds any of it.
   claim every index, entry in @entries { @wholly_free.has(index) == is_wholly_free(entry) }
   claim every index, entry in @entries { @partly_used.has(index) == is_partly_used(entry) }
   claim every index in @wholly_free { 0 <= index < @entries.size }
   claim every index in @partly_used { 0 <= index < @entries.size }
+  claim @lent == @entries.count(entry => entry is :lent(_))
+
+  // A stripe that's full twice, with the same stamp, was full all the time in between.
+  claim every method {
+    @stamp >= old @stamp
+      and if is_full(old @entries) and @stamp == old @stamp { identical(self, old self) }
+  }
 
 spec fn is_wholly_free(entry: Entry) -> Bool {
   entry is :pooled(cluster) and every holder in cluster.holders { holder is none }
@@ -31,6 +40,20 @@ spec fn is_wholly_free(entry: Entry) -> Bool {
 spec fn is_partly_used(entry: Entry) -> Bool {
   entry is :pooled(cluster)
     and 0 < cluster.holders.count(holder => holder is none) < cluster.holders.size
+}
+
+spec fn is_wanted(entry: Entry, want: Want) -> Bool {
+  match want {
+    :wholly_free => is_wholly_free(entry)
+    :partly_used => is_partly_used(entry)
+  }
+}
+
+// Whether none of the clusters is lent, and every one of their slots is held.
+pub spec fn is_full(entries: [Entry]) -> Bool {
+  every entry in entries {
+    entry is :pooled(cluster) and every holder in cluster.holders { holder is not none }
+  }
 }
 
 // Whether every cluster but the one at `index` is as it was.
@@ -51,13 +74,25 @@ pub fn Stripe.new(spans: [Span]) -> Stripe {
   Stripe { entries, wholly_free, partly_used: Set() }
 }
 
+// If the stripe is full, returns a number that will be larger once it has stopped being so.
+pub fn Stripe.full_stamp(self) -> Size? {
+  claim result == if is_full(@entries) { some(@stamp) } else { none }
+
+  if @lent == 0 and @wholly_free.is_empty() and @partly_used.is_empty() { @stamp } else { none }
+}
+
+pub fn Stripe.can_lend(self, want: Want) -> Bool {
+  claim result == any entry in @entries { is_wanted(entry, want) }
+
+  match want {
+    :wholly_free => not @wholly_free.is_empty()
+    :partly_used => not @partly_used.is_empty()
+  }
+}
+
 // Gives up a cluster of this kind to a worker's cache.
 pub fn Stripe.lend(edit self, want: Want, worker: Size) -> Cluster? {
-  claim (result is none) == match want {
-    :wholly_free => (old @wholly_free).is_empty()
-    :partly_used => (old @partly_used).is_empty()
-  }
-
+  claim (result is not none) == any entry in old @entries { is_wanted(entry, want) }
   claim if result is none { identical(self, old self) }
 
   // The stripe keeps no copy of the cluster, and notes who has it.
@@ -69,8 +104,7 @@ pub fn Stripe.lend(edit self, want: Want, worker: Size) -> Cluster? {
     }
   }
 
-  claim if result is some(cluster) and want is :wholly_free { is_wholly_free(:pooled(cluster)) }
-  claim if result is some(cluster) and want is :partly_used { is_partly_used(:pooled(cluster)) }
+  claim if result is some(cluster) { is_wanted(:pooled(cluster), want) }
 
   index = match want {
     :wholly_free => {
@@ -87,6 +121,7 @@ pub fn Stripe.lend(edit self, want: Want, worker: Size) -> Cluster? {
   }
 
   relist(edit @wholly_free, edit @partly_used, index, none)
+  @lent += 1
   :pooled(cluster) =
     replace(edit @entries[index], :lent(worker)) else panic("a listed cluster is lent")
   cluster
@@ -98,6 +133,7 @@ pub fn Stripe.take_back(edit self, index: Size, take cluster: Cluster) {
   claim same_except(old @entries, @entries, index)
 
   relist(edit @wholly_free, edit @partly_used, index, cluster.usage())
+  @lent -= 1
   @entries[index] = :pooled(cluster)
 }
 
@@ -119,7 +155,11 @@ pub fn Stripe.free(edit self, index: Size, caller: Caller, slot: Slot) -> Lookup
       before = cluster.usage()
       freeing = cluster.free(caller, slot)
       after = cluster.usage()
-      if after != before { relist(edit @wholly_free, edit @partly_used, index, after) }
+      if after != before {
+        relist(edit @wholly_free, edit @partly_used, index, after)
+        @stamp += 1  // Doing this for every free would slow the default load by a quarter.
+      }
+
       :answered(freeing)
     }
   }

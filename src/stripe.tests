@@ -43,3 +43,17 @@ test "a cluster that comes back partly used is lent again with its holders" {
   expect again.allocate(ann) == 1
   expect stripe.lend(:partly_used, 2) is none
 }
+
+test "a stripe is full only with nothing lent or free, and a free changes its stamp" {
+  var stripe = Stripe.new([Span { first: 0, size: 1 }])
+  for stamp in 0..2 {
+    expect stripe.full_stamp() is none
+    var cluster = stripe.lend(:wholly_free, 0) else panic("the cluster is free")
+    expect cluster.allocate(ann) == 0
+    expect stripe.full_stamp() is none
+
+    stripe.take_back(0, cluster)
+    expect stripe.full_stamp() == stamp
+    expect stripe.free(0, ann, 0) == :answered(:freed)
+  }
+}

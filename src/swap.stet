@@ -63,7 +63,29 @@ fn Worker.refill(edit self, caller: Caller) -> Slot? {
   has_just_run_short = previous?.drawn_as == :wholly_free
   if not has_just_run_short and @search(:partly_used, caller) is some(slot) { return slot }
 
-  @recall(caller)
+  if @is_device_full() { none } else { @recall(caller) }
+}
+
+// Returns true only if every slot was allocated at some moment during the call. A recall would find
+// that out too, but threads that keep queueing for every lock can bring each other to a crawl. This
+// only reads, one stripe at a time, so it looks twice. Stamps never fall, so if their total is the
+// same, every stripe was full between the two looks.
+fn Worker.is_device_full(edit self) -> Bool {
+  total = @total_of_full_stamps() else return false
+  @total_of_full_stamps() == total
+}
+
+// Returns none if any stripe isn't full.
+fn Worker.total_of_full_stamps(edit self) -> Int? {
+  var total = 0
+  for stripe in 0..@swap.layout.stripes {
+    asked = @traffic.ask_for_lock()
+    stamp = Shards.full_stamp(stripe)
+    @traffic.got_lock(asked)
+    total += try stamp
+  }
+
+  total
 }
 
 // Draws a cluster of this kind from the first stripe that has one. Each worker begins at a stripe
@@ -71,6 +93,8 @@ fn Worker.refill(edit self, caller: Caller) -> Slot? {
 fn Worker.search(edit self, want: Want, caller: Caller) -> Slot? {
   for step in 0..@swap.layout.stripes {
     stripe = (@number + step) % @swap.layout.stripes
+    if not @can_draw(stripe, want) { continue }
+
     asked = @traffic.ask_for_lock()
     atomic Shards[@cache, stripe] {
       @traffic.got_lock(asked)
@@ -79,6 +103,15 @@ fn Worker.search(edit self, want: Want, caller: Caller) -> Slot? {
   }
 
   none
+}
+
+// Under pressure most stripes have nothing to lend. This only reads, so searches that find nothing
+// don't hold each other up.
+fn Worker.can_draw(edit self, stripe: Size, want: Want) -> Bool {
+  asked = @traffic.ask_for_lock()
+  can_lend = Shards.can_lend(stripe, want)
+  @traffic.got_lock(asked)
+  can_lend
 }
 
 // Has every worker give its cluster back, and then draws one. This holds every lock, so if there's

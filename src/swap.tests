@@ -122,19 +122,40 @@ test "one worker can fill the device, whatever the others have cached"
   expect allocate_many(1, 2) == [7, none]
 }
 
+test "a full device refuses without a recall, and without asking for a cluster"
+    with Shards = small.new_shards() {
+  expect allocate_many(0, 12).all(slot => slot is not none)
+  for number in 0..3 {
+    var worker = small.worker(number)
+    expect worker.allocate(ann) is none and worker.allocate(ann) is none
+    expect worker.traffic.recalls == 0
+  }
+
+  expect Shards.lend.calls.size == 3
+}
+
+test "stripes that were full at different times don't make a full device"
+    with Shards = small.new_shards() {
+  var worker = small.worker(0)
+  second_look = each([some(3), some(6)], [some(4), some(5)], [some(3), none], [none])
+  for stamp in [some(3), some(5)] + second_look { Shards.full_stamp.answer_next(stamp) }
+  expect not worker.is_device_full()
+}
+
 test "a worker counts its draws, its recalls and its shared locks"
     with Shards = small.new_shards() {
   expect allocate_many(1, 1) == [4]
   var worker = small.worker(0)
   for _ in 0..4 { _ = worker.allocate(ann) }
   expect worker.free(ann, 3) == :freed and worker.allocate(ann) == 3
-  expect worker.traffic == Traffic { local_allocations: 4, whole_draws: 1, shared_locks: 1 }
+  expect worker.traffic == Traffic { local_allocations: 4, whole_draws: 1, shared_locks: 2 }
 
   // This takes the stripe's lock, and then that of worker 1's cache.
   expect worker.free(bo, 4) == :held_by_another
-  expect worker.traffic.shared_locks == 3
+  expect worker.traffic.shared_locks == 4
 
-  // One give-back and a draw, and then a give-back, a search of two stripes and a recall.
+  // One give-back, a look and a draw, and then a give-back, a search of two stripes, a look at
+  // whether each is full, and a recall.
   for _ in 0..5 { _ = worker.allocate(ann) }
   expect worker.traffic == Traffic {
     local_allocations: 7,
@@ -142,7 +163,7 @@ test "a worker counts its draws, its recalls and its shared locks"
     partial_draws: 1,
     recalls: 1,
     recalled_clusters: 1,
-    shared_locks: 9,
+    shared_locks: 13,
   }
 }
 

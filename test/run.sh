@@ -3,9 +3,10 @@
 # a rule was broken.
 set -eu
 
+# No run here should take more than a few seconds.
 run() {
   arguments=$*
-  "$PROGRAM" "$@" > out
+  timeout 60 "$PROGRAM" "$@" > out || { echo "with '$arguments', it exited with $?"; exit 1; }
 }
 
 # Prints the first figure in the report's row that has this label.
@@ -35,6 +36,13 @@ expect "$(figure 'drawn partly used')" -eq 0
 # There are more workers than clusters, and they want more than there is.
 run_and_count --workers 16 --slots 101 --cluster-size 8 --fill 150 --batch 3 --operations 20000
 expect "$(figure 'refused, as the device was full')" -gt 0
+
+# A crowd on a full device keeps going, and seldom takes every lock to be refused.
+run_and_count --workers 256 --slots 10 --operations 3000
+expect "$(figure 'recalls under pressure')" -lt $(($(figure 'refused, as the device was full') / 4))
+
+# So does one that keeps freeing slots, and racing to draw them again.
+run_and_count --workers 256 --slots 1000 --cluster-size 8 --fill 300 --operations 2000
 
 # The most workers, the smallest device, and a large one.
 run_and_count --workers 256 --operations 5000 --fill 100
