@@ -1,3 +1,4 @@
+import ./cluster { Freeing }
 import ./layout { Count, Layout }
 import ./snapshot { view }
 
@@ -25,6 +26,65 @@ test "the workers settle near the fill that was asked for" {
 test "a fill of over 100% runs into the end of the device" {
   outcome = run(device(20, 2), Load { operations: 200, fill: 300, batch: 2, seed: 1 })
   expect outcome.tally.device_full > 0
+}
+
+// With one cluster and one worker, each free is one call of `Shards.free_cached`. There's a slot
+// for every operation, so a run takes the same course even if its frees are faked.
+const one_cluster = Swap {
+  layout: Layout { slots: 400, cluster_size: 400, stripes: 1 },
+  workers: 1,
+}
+
+const light_load = Load { operations: 400, fill: 3, batch: 2, seed: 1 }
+
+test "the frees and second frees that are counted were really made" {
+  tally = run(one_cluster, light_load).tally
+  expect tally.refused > 0
+  expect Shards.free_cached.calls.count(call => call.result == some(:freed)) == tally.freed
+  expect Shards.free_cached.calls.count(call => call.result == some(:not_allocated))
+    == tally.refused
+}
+
+test "a run fails if the manager accepts a second free" {
+  _ = run(one_cluster, light_load)
+  frees = Shards.free_cached.calls
+  at = frees.find_where(call => call.result != some(:freed)) else panic("there's a second free")
+
+  for _ in 0..=at { Shards.free_cached.answer_next(:freed) }
+  expect run(one_cluster, light_load) fails :freed_twice(slot)
+    and slot == Shards.free_cached.calls[frees.size + at - 1].args.slot
+}
+
+test "a run fails if the manager refuses a worker's own slot" {
+  Shards.free_cached.answer_next(each(Freeing.not_allocated, Freeing.held_by_another))
+  expect run(one_cluster, light_load) fails :wrong_holder(_)
+}
+
+test "a run ends with an audit of the device" {
+  Shards.view_pooled.answer_next([view(0, "x...", :pooled(:wholly_free))])
+  expect run(device(4, 1), Load { ..light_load, operations: 0 }) fails :miscounted(0)
+}
+
+test "a run ends by comparing the device with what the workers hold" {
+  Shards.view_cached.answer_next(view(0, "....", :cached(0)))
+  expect run(device(4, 1), Load { ..light_load, operations: 1 }) fails :wrong_holder(0)
+}
+
+test "each worker's choices depend on the seed and on its own number" {
+  // With so much room, nothing but a worker's own choices decides how many slots it has each time.
+  swap = device(400, 3)
+  var histories = Set<List<Int>>()
+  for seed in [-1, 0, 1, 2] {
+    runs = [10, 20, 30, 40].map(operations => {
+      run(swap, Load { operations, fill: 30, batch: 5, seed }).snapshot.holders()
+    })
+
+    for number in 0..3 {
+      histories.add(runs.map(holders => holders.count(holder => holder == Caller(u32(number)))))
+    }
+  }
+
+  expect histories.size == 12
 }
 
 fn holding(number: Size, take slots: List<Slot>) -> Driver {

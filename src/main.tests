@@ -1,5 +1,6 @@
 // These tests run the real main on a simulated machine.
-import server/scenarios { run_command }
+import server/scenarios { CommandResult, run_command }
+import ./shards { Shards }
 
 fn with_tool(scene: fn()) { scenarios.run(main, autostart: false, scene) }
 
@@ -28,6 +29,29 @@ test "with no operations, the device stays wholly free" with scenarios {
     expect figure(result.stdout, "stripes") == "5"
     expect figure(result.stdout, "wholly free clusters") == "3"
     expect figure(result.stdout, "mean wait in ns") == "-"
+  })
+}
+
+test "a broken rule is named, with no report, and the exit code is 1" with scenarios {
+  with_tool(() => {
+    Shards.view_pooled.answer_next([])  // The stripe loses its clusters.
+    expect run_command("--slots 12 --cluster-size 4 --workers 1 --operations 1") == CommandResult {
+      exit_code: 1,
+      stderr: "swapsim: a rule was broken: slot 4 is neither allocated, cached nor free\n",
+    }
+  })
+}
+
+test "the run is the one that the options ask for" with scenarios {
+  seed = each(-7, 0, 1, 2, Int.max_value())
+  swap = Swap { layout: Layout { slots: 200, cluster_size: 8, stripes: 3 }, workers: 1 }
+  outcome = load.run(swap, Load { operations: 300, fill: 70, batch: 5, seed })
+  expected = report.text(swap, outcome)
+
+  with_tool(() => {
+    device = "--slots 200 --cluster-size 8 --stripes 3 --workers 1"
+    result = run_command("{device} --operations 300 --fill 70 --batch 5 --seed {seed}")
+    expect result == CommandResult { stdout: expected }
   })
 }
 

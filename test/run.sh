@@ -54,6 +54,8 @@ run --workers 1 --seed 5 --operations 100000
 sed -n '/^Clusters moved/,$p' out > first
 run --workers 1 --seed 5 --operations 100000
 sed -n '/^Clusters moved/,$p' out | diff first -
+run --workers 1 --seed 6 --operations 100000
+expect "$(sed -n '/^Clusters moved/,$p' out)" != "$(cat first)"
 
 run --help
 grep -q usage out
