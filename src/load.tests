@@ -50,6 +50,7 @@ test "a run fails if the manager accepts a second free" {
   frees = Shards.free_cached.calls
   at = frees.find_where(call => call.result != some(:freed)) else panic("there's a second free")
 
+  // The fault names the slot that had just been freed.
   for _ in 0..=at { Shards.free_cached.answer_next(:freed) }
   expect run(one_cluster, light_load) fails :freed_twice(slot)
     and slot == Shards.free_cached.calls[frees.size + at - 1].args.slot

@@ -193,40 +193,67 @@ test "the manager agrees with a plain list of holders" (
   }
 }
 
-// This is so small that the workers keep running out, and taking each other's clusters.
-const cramped = Swap { layout: Layout { slots: 5, cluster_size: 2, stripes: 2 }, workers: 3 }
+fn device(slots: Count, cluster_size: Count, stripes: Count, workers: Count) -> Swap {
+  Swap { layout: Layout { slots, cluster_size, stripes }, workers }
+}
+
+// These are so small that the workers keep running out, and taking each other's clusters.
+const cramped_devices: List<Swap> = [
+  device(5, cluster_size: 2, stripes: 2, workers: 3),  // a short last cluster
+  device(1, cluster_size: 1, stripes: 1, workers: 3),  // one slot
+  device(4, cluster_size: 1, stripes: 3, workers: 4),  // nothing to cache
+  device(3, cluster_size: 4, stripes: 3, workers: 3),  // one cluster, and stripes with none
+  device(6, cluster_size: 2, stripes: 1, workers: 3),  // one lock over the pool
+  device(9, cluster_size: 3, stripes: 3, workers: 4),  // more workers than clusters
+]
 
 // Runs each worker's requests on a thread of its own, and expects that some order of all the calls
 // explains their answers and what the device holds afterward.
-fn expect_sequential(scripts: [List<Request>]) {
-  with Shards = cramped.new_shards() {
-    record = simulate(only: [], () => cores.map([0, 1, 2], worker => {
-      scripts[worker].map(request => recorded_call(worker, request))
+fn expect_sequential(swap: Swap, scripts: [List<Request>]) {
+  slots = swap.layout.slots
+  with Shards = swap.new_shards() {
+    workers = List.filled_by(scripts.size, worker => worker)
+    record = simulate(only: [], () => cores.map(workers, worker => {
+      scripts[worker].map(request => recorded_call(swap, worker, request))
     }))
 
-    calls = concurrency_check.merge(record + [[recorded_call(0, :inspect)]])
+    calls = concurrency_check.merge(record + [[recorded_call(swap, 0, :inspect)]])
     expect calls.all(call => call.result is not none)
-    violation = concurrency_check.find_violation(Model.new(5), calls, (edit model, call) => {
+    violation = concurrency_check.find_violation(Model.new(slots), calls, (edit model, call) => {
       call.result is some(answer) and model.accepts(call.request, answer)
     })
 
     expect violation is none
-    expect cramped.snapshot().find_fault(5) is none
+    expect swap.snapshot().find_fault(slots) is none
   }
 }
 
-fn recorded_call(worker: Size, request: Request) -> concurrency_check.Call<Request, Answer> {
-  concurrency_check.call(request, Timing {}, step => perform(cramped, worker, step))
+fn recorded_call(
+  swap: Swap,
+  worker: Size,
+  request: Request,
+) -> concurrency_check.Call<Request, Answer> {
+  concurrency_check.call(request, Timing {}, step => perform(swap, worker, step))
 }
 
 type Script = List<Request> where it.size <= 6
+type Scripts = List<Script> where 2 <= it.size <= 4
 
 test "concurrent calls match some sequential order" (a: Script, b: Script, c: Script) {
-  expect_sequential([a, b, c])
+  expect_sequential(cramped_devices[0], [a, b, c])
+}
+
+test "concurrent calls match some sequential order on any small device" (
+  slots: SlotCount,
+  cluster_size: Few,
+  stripes: Few,
+  scripts: Scripts,
+) {
+  expect_sequential(device(slots, cluster_size, stripes, scripts.size), scripts)
 }
 
 test "frees that chase a moving cluster match some sequential order" {
-  expect_sequential([
+  expect_sequential(cramped_devices[each(0..cramped_devices.size)], [
     [:allocate(:ann), :give_back, :allocate(:ann), :give_back, :allocate(:ann)],
     [:allocate(:ann), :allocate(:ann), :free(:ann, 0), :allocate(:bo), :allocate(:bo)],
     [:free(:ann, 0), :free(:ann, 2), :allocate(:bo), :free(:ann, 0), :free(:ann, 4)],
@@ -234,7 +261,48 @@ test "frees that chase a moving cluster match some sequential order" {
 }
 
 test "workers that race for the last slots match some sequential order" {
-  expect_sequential(List.filled(3, [:allocate(:ann), :give_back, :allocate(:ann), :inspect]))
+  swap = cramped_devices[each(0..cramped_devices.size)]
+  script: List<Request> = [:allocate(:ann), :give_back, :allocate(:ann), :inspect]
+  expect_sequential(swap, List.filled(swap.workers, script))
+}
+
+// On a device of two stripes with a slot each, frees the other stripe's and allocates this one's.
+fn fill_only(stripe: Size) {
+  _ = Shards.free_pooled(1 - stripe, 0, ann, 1 - stripe)
+  var cluster = Shards.lend(stripe, :wholly_free, 0) else return
+  _ = cluster.allocate(ann)
+  Shards.take_back(stripe, 0, cluster)
+}
+
+// Plays the worst order of threads, which a simulation seldom finds. One slot is always free, but
+// it has just left whichever stripe is looked at.
+type Dodger {}
+
+Dodger is Shards {
+  forward can_lend, lend, take_back, free_pooled, view_pooled
+  forward fill, drain, loan, allocate_cached, free_cached, view_cached
+
+  fn full_stamp(self, key: Int) -> Size? {
+    fill_only(key)
+    Shards.full_stamp(key)
+  }
+}
+
+test "a free slot that keeps moving between stripes isn't taken for a full device" {
+  swap = device(2, cluster_size: 1, stripes: 2, workers: 1)
+  var worker = swap.worker(0)
+  with Shards = swap.new_shards(), Shards = Dodger {} {
+    expect worker.total_of_full_stamps() is not none
+    expect not worker.is_device_full()
+  }
+}
+
+test "a give-back leaves a cluster that was drawn while it waited for the locks"
+    with Shards = small.new_shards() {
+  expect allocate_many(1, 1) == [4]
+  Shards.loan.answer_next(Loan { first: 0, drawn_as: :wholly_free })
+  expect small.give_back(1) is none
+  expect Shards.drain never called
 }
 
 // What the callers believe that they hold, which the manager never sees.
@@ -251,28 +319,28 @@ fn Receipts.list(self) -> List<(Slot, Caller)> uses nothing { @held }
 locked port Held = Receipts { add, remove, list }
 
 // Every slot has one place, and a caller's slot isn't also another's, or waiting in a cache.
-fn has_single_owners() -> Bool {
-  snapshot = cramped.snapshot()
-  snapshot.find_fault(5) is none
+fn has_single_owners(swap: Swap) -> Bool {
+  snapshot = swap.snapshot()
+  snapshot.find_fault(swap.layout.slots) is none
     and Held.list().all(((slot, caller)) => snapshot.holders()[slot] == caller)
 }
 
-fn adds_up() -> Bool {
-  totals = cramped.snapshot().totals()
-  totals.allocated + totals.cached + totals.free == 5
+fn adds_up(swap: Swap) -> Bool {
+  totals = swap.snapshot().totals()
+  totals.allocated + totals.cached + totals.free == swap.layout.slots
 }
 
 // Allocates three slots if it can, and frees them, with a give-back and a second free thrown in.
-fn churn(number: Size) {
+fn churn(swap: Swap, number: Size) {
   caller = Caller(u32(number))
-  var worker = cramped.worker(number), mine = List<Slot>()
+  var worker = swap.worker(number), mine = List<Slot>()
   for round in 0..3 {
     if worker.allocate(caller) is some(slot) {
       Held.add(slot, caller)
       mine.push(slot)
     }
 
-    if round == number { cramped.give_back((number + 1) % 3) }
+    if round == number { swap.give_back((number + 1) % swap.workers) }
   }
 
   for slot in mine {
@@ -282,15 +350,17 @@ fn churn(number: Size) {
   }
 }
 
-test "at every step, each slot has one owner and the slots add up"
-    with Shards = cramped.new_shards(), Held = Receipts {} {
-  always(
-    () => has_single_owners() and adds_up(),
-    () => {
-      simulate(only: [], () => cores.each(3, worker => churn(worker)))
-    },
-  )
+test "at every step, each slot has one owner and the slots add up" {
+  swap = cramped_devices[each(0..cramped_devices.size)]
+  with Shards = swap.new_shards(), Held = Receipts {} {
+    always(
+      () => has_single_owners(swap) and adds_up(swap),
+      () => {
+        simulate(only: [], () => cores.each(swap.workers, worker => churn(swap, worker)))
+      },
+    )
 
-  for worker in 0..3 { cramped.give_back(worker) }
-  expect cramped.snapshot().clusters.all(cluster => cluster.place == :pooled(:wholly_free))
+    for worker in 0..swap.workers { swap.give_back(worker) }
+    expect swap.snapshot().clusters.all(cluster => cluster.place == :pooled(:wholly_free))
+  }
 }
