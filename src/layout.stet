@@ -17,6 +17,8 @@ pub fn Layout.cluster_count(self) -> Size { @slots.ceil_div(@cluster_size) }
 pub fn Layout.has(self, slot: Int) -> Bool { 0 <= slot < @slots }
 
 pub fn Layout.home_of(self, slot: Slot) -> Home {
+  claim result.stripe < @stripes
+
   number = slot / @cluster_size
   Home { stripe: number % @stripes, index: number / @stripes }
 }
@@ -24,13 +26,70 @@ pub fn Layout.home_of(self, slot: Slot) -> Home {
 // The slots of one cluster.
 pub data Span { first: Slot, size: Count }
 
+// Whether a cluster's slots are exactly those of the device that have this home.
+pub spec fn Layout.fits(self, stripe: Int, index: Int, first: Int, size: Int) -> Bool {
+  every slot: Slot {
+    (first <= slot < first + size) == @is_home(slot, stripe, index)
+  }
+}
+
+pub spec fn Layout.is_home(self, slot: Slot, stripe: Int, index: Int) -> Bool {
+  slot < @slots and @home_of(slot).stripe == stripe and @home_of(slot).index == index
+}
+
 // Returns the clusters whose home is in this stripe, in the order of their indexes.
 pub fn Layout.spans_in(self, stripe: Size) -> List<Span> {
+  require stripe < @stripes
+
+  // Each of the device's slots is in the cluster at its home, and in no other.
+  claim every index, span in result { @fits(stripe, index, span.first, span.size) }
+  claim every slot in 0..@slots {
+    if @home_of(slot).stripe == stripe { @home_of(slot).index < result.size }
+  }
+
+  // Only the device's last cluster can be short.
+  claim every span in result {
+    span.size == @cluster_size or (span.size < @cluster_size and span.first + span.size == @slots)
+  }
+
   var spans = List<Span>()
   for number in stripe..@cluster_count() by @stripes {
+    invariant number == stripe + spans.size * @stripes
+    invariant every index, span in spans { @fits(stripe, index, span.first, span.size) }
+
     first = number * @cluster_size
+    proof numbered_span_fits(self, stripe, spans.size)
     spans.push(Span { first, size: min(@cluster_size, @slots - first) })
   }
 
+  prove stripe + spans.size * @stripes >= @cluster_count()
+  prove every slot in 0..@slots {
+    if @home_of(slot).stripe == stripe { @home_of(slot).index < spans.size }
+  } by {
+    home_is_before(self, slot, spans.size)
+  }
+
   spans
+}
+
+proof fn numbered_span_fits(layout: Layout, stripe: Int, index: Int) {
+  require 0 <= stripe < layout.stripes, index >= 0
+
+  spec first = (stripe + index * layout.stripes) * layout.cluster_size
+  claim layout.fits(stripe, index, first, min(layout.cluster_size, layout.slots - first))
+
+  number = stripe + index * layout.stripes
+  prove number % layout.stripes == stripe and number / layout.stripes == index
+  prove every slot: Slot {
+    (first <= slot < first + layout.cluster_size) == (slot / layout.cluster_size == number)
+  }
+}
+
+proof fn home_is_before(layout: Layout, slot: Slot, index: Int) {
+  require slot < layout.slots
+  claim if layout.home_of(slot).stripe + index * layout.stripes >= layout.cluster_count() {
+    layout.home_of(slot).index < index
+  }
+
+  prove slot / layout.cluster_size < layout.cluster_count()
 }
