@@ -43,10 +43,50 @@ fn ClusterView.is_miscounted(self) -> Bool {
   }
 }
 
+// What a cluster with these holders ought to be counted as.
+pub spec fn usage_of(holders: [Caller?]) -> Usage {
+  if every holder in holders { holder is none } {
+    :wholly_free
+  } else if every holder in holders { holder is not none } {
+    :full
+  } else {
+    :partly_used
+  }
+}
+
+spec fn ClusterView.has(self, slot: Int) -> Bool { @first <= slot < @first + @holders.size }
+
+spec fn ClusterView.is_counted_rightly(self) -> Bool {
+  match @place {
+    :cached(_) => true
+    :pooled(:wholly_free) => every holder in @holders { holder is none }
+    :pooled(:full) => every holder in @holders { holder is not none }
+    :pooled(:partly_used) => usage_of(@holders) is :partly_used
+  }
+}
+
+spec fn slots_in(clusters: [ClusterView]) -> Int { clusters.sum(cluster => cluster.holders.size) }
+
+// Whether the first cluster starts at slot 0, and each of the others where the one before it ends.
+spec fn are_end_to_end(clusters: [ClusterView]) -> Bool {
+  every at, cluster in clusters { cluster.first == slots_in(clusters[..at]) }
+}
+
 // Checks that each of the device's slots is in exactly one place, and that the pool counts each
 // cluster as what it is.
 pub fn Snapshot.find_fault(self, slots: Size) -> Fault? {
-  claim if result is none { @clusters.sum(cluster => cluster.holders.size) == slots }
+  claim (result is none)
+    == (are_end_to_end(@clusters)
+      and slots_in(@clusters) == slots
+      and every cluster in @clusters { cluster.is_counted_rightly() })
+
+  // A snapshot that passes has each of the device's slots once, and has no others.
+  claim if result is none {
+    every slot: Int {
+      @clusters.count(cluster => cluster.has(slot)) == if 0 <= slot < slots { 1 } else { 0 }
+    }
+  }
+
   claim if result is none {
     every a in 0..@clusters.size {
       every b in 0..a {
@@ -56,7 +96,12 @@ pub fn Snapshot.find_fault(self, slots: Size) -> Fault? {
   }
 
   var next = 0
-  for cluster in @clusters {
+  for at, cluster in @clusters {
+    invariant next == slots_in(@clusters[..at])
+    invariant every slot: Int {
+      @clusters[..at].count(seen => seen.has(slot)) == if 0 <= slot < next { 1 } else { 0 }
+    }
+
     if cluster.first < next { return :two_owners(cluster.first) }
     if cluster.first > next { return :lost(next) }
     if cluster.is_miscounted() { return :miscounted(cluster.first) }
@@ -67,14 +112,27 @@ pub fn Snapshot.find_fault(self, slots: Size) -> Fault? {
 }
 
 // Returns who holds each slot, if the snapshot has no fault.
-pub fn Snapshot.holders(self) -> List<Caller?> { @clusters.flat_map(cluster => cluster.holders) }
+pub fn Snapshot.holders(self) -> List<Caller?> {
+  claim result.size == slots_in(@clusters)
+  claim if are_end_to_end(@clusters) {
+    every cluster in @clusters {
+      every offset, holder in cluster.holders { result.get(cluster.first + offset) == some(holder) }
+    }
+  }
+
+  @clusters.flat_map(cluster => cluster.holders)
+}
 
 // A slot is cached if it's unallocated and its cluster is in a cache, and free if that's pooled.
 pub data Totals { allocated: Int = 0, cached: Int = 0, free: Int = 0 }
 
 pub fn Snapshot.totals(self) -> Totals {
-  claim result.allocated + result.cached + result.free
-    == @clusters.sum(cluster => cluster.holders.size)
+  claim result.allocated + result.cached + result.free == slots_in(@clusters)
+  claim result.allocated
+    == @clusters.sum(cluster => cluster.holders.count(holder => holder is not none))
+  claim result.cached == @clusters.sum(cluster => {
+    if cluster.place is :cached(_) { cluster.holders.count(holder => holder is none) } else { 0 }
+  })
 
   var totals = Totals {}
   for cluster in @clusters {

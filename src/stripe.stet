@@ -2,7 +2,7 @@
 // cache has each of the others.
 import ./cluster { Caller, Cluster, Freeing, Usage, follows_free }
 import ./layout { Slot, Span }
-import ./snapshot { ClusterView }
+import ./snapshot { ClusterView, Place, usage_of }
 
 pub type Entry = pooled(Cluster) | lent(worker: Size)
 
@@ -65,6 +65,11 @@ spec fn same_except(before: [Entry], after: [Entry], index: Int) -> Bool {
 pub fn Stripe.new(spans: [Span]) -> Stripe {
   claim result.entries.size == spans.size
   claim every entry in result.entries { is_wholly_free(entry) }
+  claim every index, span in spans {
+    result.entries[index] is :pooled(cluster)
+      and cluster.first == span.first
+      and cluster.holders.size == span.size
+  }
 
   // These are lent from the end, so a new device fills from its start.
   var wholly_free = Set<Int>()
@@ -165,8 +170,15 @@ pub fn Stripe.free(edit self, index: Size, caller: Caller, slot: Slot) -> Lookup
   }
 }
 
+spec fn views_of(entry: Entry) -> [ClusterView] {
+  :pooled(cluster) = entry else return []
+  place = Place.pooled(usage_of(cluster.holders))
+  [ClusterView { first: cluster.first, holders: cluster.holders, place }]
+}
+
 // Returns a copy of each cluster that isn't lent.
 pub fn Stripe.views(self) -> List<ClusterView> {
+  claim result == @entries.flat_map(entry => views_of(entry))
   claim every view in result {
     (view.place == :pooled(:wholly_free)) == every holder in view.holders { holder is none }
   }
