@@ -103,6 +103,8 @@ locked port Finished = Roll { add, take_all }
 
 // Runs the load on a new device, and fails if the manager is seen to break a rule.
 pub fn run(swap: Swap, load: Load) -> Outcome {
+  claim if succeeds { result.snapshot.find_fault(swap.layout.slots) is none }
+
   with Shards = swap.new_shards(), Finished = Roll {} {
     start = Clock.monotonic()
     cores.each(swap.workers, number => {

@@ -38,6 +38,10 @@ fn Options.load(self) -> Load {
 }
 
 fn main() -> u8 {
+  // A report is only written for a run that passed its checks, and any other run exits with 1.
+  claim before io.write_stdout(_) { load.run returned _ }
+  claim (result == 1) == (load.run failed _)
+
   options = cli.read<Options>("swapsim") catch e { return cli.report(e) }
   swap = options.swap()
   outcome = load.run(swap, options.load()) catch fault {
