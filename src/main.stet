@@ -3,7 +3,22 @@ import io
 import ./layout { Count, Layout }
 import ./load { Load, Positive }
 import ./report
-import ./swap { Swap }
+import ./shards { Shards }
+import ./swap { Swap, Worker }
+
+// The shards only change by the steps that src/steps.stet proves. The rest of these only read.
+claim never uses Shards except [
+  Shards.allocate_cached,
+  Worker.draw,
+  Swap.send_home,
+  Shards.free_cached,
+  Worker.free_pooled,
+  Shards.can_lend,
+  Shards.full_stamp,
+  Shards.loan,
+  Shards.view_pooled,
+  Shards.view_cached,
+]
 
 // The runtime starts no more threads than this.
 type Workers = Int where 1 <= it <= 256

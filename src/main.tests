@@ -1,6 +1,5 @@
 // These tests run the real main on a simulated machine.
 import server/scenarios { CommandResult, run_command }
-import ./shards { Shards }
 
 fn with_tool(scene: fn()) { scenarios.run(main, autostart: false, scene) }
 

@@ -7,7 +7,7 @@ import ./stripe { Lookup, Stripe, Want }
 
 pub type Shard = stripe(Stripe) | cache(Cached?)
 
-pub type Cached { cluster: Cluster, drawn_as: Want }
+pub type Cached { pub readonly cluster: Cluster, drawn_as: Want }
 
 // Which cluster a cache has, and what kind it was when the worker drew it.
 pub data Loan { first: Slot, drawn_as: Want }
@@ -42,30 +42,32 @@ fn Shard.as_cache(self) -> edit Cached? {
   }
 }
 
-fn Shard.can_lend(self, _key: Int, want: Want) -> Bool uses nothing { @as_stripe().can_lend(want) }
+pub fn Shard.can_lend(self, _key: Int, want: Want) -> Bool uses nothing {
+  @as_stripe().can_lend(want)
+}
 
-fn Shard.lend(edit self, _key: Int, want: Want, worker: Size) -> Cluster? {
+pub fn Shard.lend(edit self, _key: Int, want: Want, worker: Size) -> Cluster? {
   @as_stripe().lend(want, worker)
 }
 
-fn Shard.take_back(edit self, _key: Int, index: Size, take cluster: Cluster) {
+pub fn Shard.take_back(edit self, _key: Int, index: Size, take cluster: Cluster) {
   @as_stripe().take_back(index, cluster)
 }
 
-fn Shard.free_pooled(edit self, _key: Int, index: Size, caller: Caller, slot: Slot) -> Lookup {
+pub fn Shard.free_pooled(edit self, _key: Int, index: Size, caller: Caller, slot: Slot) -> Lookup {
   @as_stripe().free(index, caller, slot)
 }
 
-fn Shard.full_stamp(self, _key: Int) -> Size? uses nothing { @as_stripe().full_stamp() }
+pub fn Shard.full_stamp(self, _key: Int) -> Size? uses nothing { @as_stripe().full_stamp() }
 
-fn Shard.view_pooled(self, _key: Int) -> List<ClusterView> uses nothing { @as_stripe().views() }
+pub fn Shard.view_pooled(self, _key: Int) -> List<ClusterView> uses nothing { @as_stripe().views() }
 
-fn Shard.fill(edit self, _key: Int, take cluster: Cluster, drawn_as: Want) {
+pub fn Shard.fill(edit self, _key: Int, take cluster: Cluster, drawn_as: Want) {
   :cache(none) = self else panic("only an empty cache can be filled")
   self = :cache(Cached { cluster, drawn_as })
 }
 
-fn Shard.drain(edit self, _key: Int) -> Cluster? {
+pub fn Shard.drain(edit self, _key: Int) -> Cluster? {
   match replace(edit self, :cache(none)) {
     :cache(some(Cached { cluster, .. })) => cluster
     :cache(none) => none
@@ -73,23 +75,23 @@ fn Shard.drain(edit self, _key: Int) -> Cluster? {
   }
 }
 
-fn Shard.loan(self, _key: Int) -> Loan? {
+pub fn Shard.loan(self, _key: Int) -> Loan? {
   cached = try @as_cache()
   Loan { first: cached.cluster.first, drawn_as: cached.drawn_as }
 }
 
-fn Shard.allocate_cached(edit self, _key: Int, caller: Caller) -> Slot? {
+pub fn Shard.allocate_cached(edit self, _key: Int, caller: Caller) -> Slot? {
   edit cached = @as_cache() else return none
   cached.cluster.allocate(caller)
 }
 
 // Returns none if the slot's cluster isn't in this cache.
-fn Shard.free_cached(edit self, _key: Int, caller: Caller, slot: Slot) -> Freeing? {
+pub fn Shard.free_cached(edit self, _key: Int, caller: Caller, slot: Slot) -> Freeing? {
   edit cached = @as_cache() else return none
   if cached.cluster.has(slot) { cached.cluster.free(caller, slot) } else { none }
 }
 
-fn Shard.view_cached(self, _key: Int, worker: Size) -> ClusterView? uses nothing {
+pub fn Shard.view_cached(self, _key: Int, worker: Size) -> ClusterView? uses nothing {
   cluster = (try @as_cache()).cluster
   ClusterView { first: cluster.first, holders: cluster.holders, place: :cached(worker) }
 }

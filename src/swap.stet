@@ -1,5 +1,7 @@
 // The swap-space manager. A cluster is always in exactly one shard, either its home stripe or a
 // worker's cache, and only moves in an `atomic` block that holds both.
+part steps
+
 import ./cluster { Caller, Freeing }
 import ./layout { Count, Layout, Slot }
 import ./shards { Loan, Shard, Shards }
@@ -40,6 +42,7 @@ pub fn Swap.snapshot(self) -> Snapshot {
 
 // A thread's way in to the manager. Only one thread at a time may allocate under each number.
 pub type Worker { swap: Swap, number: Size, cache: Int, pub readonly traffic: Traffic = Traffic {} }
+  claim @number < @swap.workers and @cache == @swap.layout.stripes + @number
 
 // Workers are numbered from 0.
 pub fn Swap.worker(self, number: Size) -> Worker {

@@ -1,0 +1,108 @@
+// The whole device as one value, and what it means for it to be sound. Only proofs use this. They
+// can't see into a locked provider, so src/steps.stet runs the manager's code on a Device instead.
+import ./cluster { Caller, Cluster, Freeing }
+import ./layout { Slot }
+import ./shards { Loan, Shard, Shards }
+import ./snapshot { ClusterView }
+import ./stripe { Entry, Lookup, Want }
+import ./swap { Swap }
+
+pub data Device { swap: Swap, shards: List<Shard> }
+
+// Each call goes to the same method of the same shard as it does in the program, without the lock.
+pub Device is Shards {
+  fn can_lend(self, key: Int, want: Want) -> Bool { @shards[key].can_lend(key, want) }
+
+  fn lend(edit self, key: Int, want: Want, worker: Size) -> Cluster? {
+    @shards[key].lend(key, want, worker)
+  }
+
+  fn take_back(edit self, key: Int, index: Size, take cluster: Cluster) {
+    @shards[key].take_back(key, index, cluster)
+  }
+
+  fn free_pooled(edit self, key: Int, index: Size, caller: Caller, slot: Slot) -> Lookup {
+    @shards[key].free_pooled(key, index, caller, slot)
+  }
+
+  fn full_stamp(self, key: Int) -> Size? { @shards[key].full_stamp(key) }
+  fn view_pooled(self, key: Int) -> List<ClusterView> { @shards[key].view_pooled(key) }
+
+  fn fill(edit self, key: Int, take cluster: Cluster, drawn_as: Want) {
+    @shards[key].fill(key, cluster, drawn_as)
+  }
+
+  fn drain(edit self, key: Int) -> Cluster? { @shards[key].drain(key) }
+  fn loan(self, key: Int) -> Loan? { @shards[key].loan(key) }
+
+  fn allocate_cached(edit self, key: Int, caller: Caller) -> Slot? {
+    @shards[key].allocate_cached(key, caller)
+  }
+
+  fn free_cached(edit self, key: Int, caller: Caller, slot: Slot) -> Freeing? {
+    @shards[key].free_cached(key, caller, slot)
+  }
+
+  fn view_cached(self, key: Int, worker: Size) -> ClusterView? {
+    @shards[key].view_cached(key, worker)
+  }
+}
+
+pub spec fn Device.entries_in(self, stripe: Int) -> [Entry] {
+  if @shards.get(stripe) is some(:stripe(found)) { found.entries } else { [] }
+}
+
+pub spec fn Device.cached_by(self, worker: Int) -> Cluster? {
+  :cache(some(cached)) = try @shards.get(@swap.layout.stripes + worker) else return none
+  cached.cluster
+}
+
+// The pool's entry at this slot's home.
+pub spec fn Device.entry_for(self, slot: Slot) -> Entry? {
+  home = @swap.layout.home_of(slot)
+  @entries_in(home.stripe).get(home.index)
+}
+
+spec fn Device.cluster_of(self, entry: Entry) -> Cluster? {
+  match entry {
+    :pooled(cluster) => cluster
+    :lent(worker) => @cached_by(worker)
+  }
+}
+
+pub spec fn Device.holder_of(self, slot: Slot) -> Caller? {
+  cluster = try @cluster_of(try @entry_for(slot))
+  try cluster.holders.get(slot - cluster.first)
+}
+
+pub spec fn Device.is_sound(self) -> Bool {
+  @has_every_shard() and @has_every_cluster() and @has_every_loan_noted()
+}
+
+// The stripes come first, and then the caches.
+spec fn Device.has_every_shard(self) -> Bool {
+  @shards.size == @swap.layout.stripes + @swap.workers
+    and every key, shard in @shards { (shard is :stripe(_)) == (key < @swap.layout.stripes) }
+}
+
+// Each slot's home has an entry, and each entry leads to a cluster of just the slots with that
+// home.
+spec fn Device.has_every_cluster(self) -> Bool {
+  layout = @swap.layout
+  every slot in 0..layout.slots { @entry_for(slot) is not none }
+    and every stripe in 0..layout.stripes {
+      every index, entry in @entries_in(stripe) {
+        @cluster_of(entry) is some(cluster)
+          and layout.fits(stripe, index, cluster.first, cluster.holders.size)
+      }
+    }
+}
+
+// A cached cluster's home names that cache, so it isn't in the pool or another cache as well.
+spec fn Device.has_every_loan_noted(self) -> Bool {
+  every worker in 0..@swap.workers {
+    if @cached_by(worker) is some(cluster) {
+      @entry_for(cluster.first) is some(:lent(borrower)) and borrower == worker
+    }
+  }
+}

@@ -1,0 +1,122 @@
+// Proofs about the whole device. The program never calls these functions. Each runs one step of
+// the manager's own code on a Device, where a step is what a thread does without letting go of its
+// locks. The claims hold for any sound device, and so for any order of the threads' steps.
+// - That each step really holds the locks of all the shards that it uses is only tested.
+part of swap
+
+import ./device { Device }
+
+// Whether every slot but `changed` has the holder that it had.
+spec fn keeps_holders(before: Device, after: Device, changed: Slot?) -> Bool {
+  after.swap == before.swap and every slot in 0..before.swap.layout.slots {
+    changed == slot or after.holder_of(slot) == before.holder_of(slot)
+  }
+}
+
+// A slot that's handed out is one of the device's, had no holder, and is now the caller's.
+spec fn follows_allocation(before: Device, after: Device, caller: Caller, answer: Slot?) -> Bool {
+  keeps_holders(before, after, answer)
+    and if answer is some(slot) {
+      slot < before.swap.layout.slots
+        and before.holder_of(slot) is none
+        and after.holder_of(slot) == caller
+    } else {
+      identical(after, before)
+    }
+}
+
+// An answer of none means that the slot's cluster was somewhere else.
+spec fn follows_free(
+  before: Device,
+  after: Device,
+  caller: Caller,
+  slot: Slot,
+  answer: Freeing?,
+) -> Bool {
+  holder = before.holder_of(slot)
+  match answer {
+    some(:freed) =>
+      holder == caller and after.holder_of(slot) is none and keeps_holders(before, after, slot)
+    some(:not_allocated) => holder is none and identical(after, before)
+    some(:held_by_another) => holder is not none and holder != caller and identical(after, before)
+    none => identical(after, before)
+  }
+}
+
+pub fn start_step(swap: Swap) -> Device {
+  claim result.is_sound()
+  claim every slot in 0..swap.layout.slots { result.holder_of(slot) is none }
+
+  Device { swap, shards: swap.new_shards() }
+}
+
+pub fn allocate_cached_step(edit device: Device, key: Int, caller: Caller) -> Slot? {
+  proved require device.is_sound()
+  claim device.is_sound() and follows_allocation(old device, device, caller, result)
+
+  with Shards = edit device { Shards.allocate_cached(key, caller) }
+}
+
+pub fn draw_step(
+  edit device: Device,
+  edit worker: Worker,
+  stripe: Size,
+  want: Want,
+  caller: Caller,
+) -> Slot? {
+  proved require device.is_sound() and worker.swap == device.swap
+  claim device.is_sound()
+  claim follows_allocation(old device, device, caller, result)
+
+  with Shards = edit device { worker.draw(stripe, want, caller) }
+}
+
+pub fn send_home_step(edit device: Device, worker: Size) {
+  proved require device.is_sound() and worker < device.swap.workers
+  claim never panics
+  claim device.is_sound() and keeps_holders(old device, device, none)
+
+  // The cluster is taken back, unchanged, at the place that it was lent from.
+  claim device.cached_by(worker) is none
+  claim every stripe in 0..device.swap.layout.stripes {
+    every index, entry in (old device).entries_in(stripe) {
+      if entry is :lent(borrower) and borrower == worker {
+        device.entries_in(stripe).get(index) is some(:pooled(cluster))
+          and identical((old device).cached_by(worker), some(cluster))
+      }
+    }
+  }
+
+  swap = device.swap
+  with Shards = edit device { swap.send_home(worker) }
+}
+
+pub fn free_cached_step(edit device: Device, worker: Size, caller: Caller, slot: Slot) -> Freeing? {
+  proved require device.is_sound() and slot < device.swap.layout.slots
+  claim device.is_sound() and follows_free(old device, device, caller, slot, result)
+
+  // The cache answers exactly when the slot's home says that it has the cluster.
+  claim (result is not none)
+    == ((old device).entry_for(slot) is some(:lent(borrower)) and borrower == worker)
+
+  key = device.swap.cache_key(worker)
+  with Shards = edit device { Shards.free_cached(key, caller, slot) }
+}
+
+pub fn free_pooled_step(
+  edit device: Device,
+  edit worker: Worker,
+  caller: Caller,
+  slot: Slot,
+) -> Lookup {
+  proved require device.is_sound() and worker.swap == device.swap
+  proved require slot < device.swap.layout.slots
+  claim device.is_sound() and match result {
+    :answered(freeing) => follows_free(old device, device, caller, slot, freeing)
+    :lent(borrower) => identical(device, old device)
+      and device.entry_for(slot) is some(:lent(noted))
+      and noted == borrower
+  }
+
+  with Shards = edit device { worker.free_pooled(caller, slot) }
+}
