@@ -1,5 +1,7 @@
 // The whole device as one value, and what it means for it to be sound. Only proofs use this. They
 // can't see into a locked provider, so src/steps.stet runs the manager's code on a Device instead.
+part counting
+
 import ./cluster { Caller, Cluster, Freeing }
 import ./layout { Slot }
 import ./shards { Loan, Shard, Shards }
@@ -105,4 +107,53 @@ spec fn Device.has_every_loan_noted(self) -> Bool {
       @entry_for(cluster.first) is some(:lent(borrower)) and borrower == worker
     }
   }
+}
+
+// Each of the device's slots is in just one cluster, in one stripe or cache, and no other slot is.
+pub proof fn each_slot_has_one_place(device: Device, slot: Slot) {
+  require device.is_sound()
+  claim device.shards.sum(shard => copies_in(shard, slot))
+    == if slot < device.swap.layout.slots { 1 } else { 0 }
+
+  prove every key, shard in device.shards {
+    copies_in(shard, slot) == if device.is_kept_in(slot, key) { 1 } else { 0 }
+  } by {
+    only_its_keeper_has_it(device, slot, key)
+  }
+}
+
+// The clusters in all the stripes and caches add up to the device's size.
+pub proof fn slots_add_up(device: Device) {
+  require device.is_sound()
+  claim device.shards.sum(shard => size_of(shard)) == device.swap.layout.slots
+
+  slots = device.swap.layout.slots
+  counts_to(device, slots)
+  prove every key, shard in device.shards { size_of(shard) == count_below(shard, slots) } by {
+    ends_in_device(device, key)
+  }
+}
+
+// How many of the shard's clusters have this slot.
+spec fn copies_in(shard: Shard, slot: Int) -> Int {
+  match shard {
+    :stripe(stripe) =>
+      stripe.entries.count(entry => entry is :pooled(cluster) and covers(cluster, slot))
+    :cache(cache) => if cache is some(cached) and covers(cached.cluster, slot) { 1 } else { 0 }
+  }
+}
+
+spec fn covers(cluster: Cluster, slot: Int) -> Bool {
+  cluster.first <= slot < cluster.first + cluster.holders.size
+}
+
+spec fn size_of(shard: Shard) -> Int {
+  match shard {
+    :stripe(stripe) => stripe.entries.sum(entry => pooled_size(entry))
+    :cache(cache) => if cache is some(cached) { cached.cluster.holders.size } else { 0 }
+  }
+}
+
+spec fn pooled_size(entry: Entry) -> Int {
+  if entry is :pooled(cluster) { cluster.holders.size } else { 0 }
 }
