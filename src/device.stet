@@ -6,7 +6,7 @@ import ./cluster { Caller, Cluster, Freeing }
 import ./layout { Slot }
 import ./shards { Loan, Shard, Shards }
 import ./snapshot { ClusterView }
-import ./stripe { Entry, Lookup, Want }
+import ./stripe { Entry, Lookup, Want, is_full, is_wanted }
 import ./swap { Swap }
 
 pub data Device { swap: Swap, shards: List<Shard> }
@@ -132,6 +132,26 @@ pub proof fn slots_add_up(device: Device) {
   prove every key, shard in device.shards { size_of(shard) == count_below(shard, slots) } by {
     ends_in_device(device, key)
   }
+}
+
+// This is what `Worker.is_device_full` finds.
+pub proof fn full_stripes_leave_no_slot(device: Device, slot: Slot) {
+  require device.is_sound(), slot < device.swap.layout.slots
+  require every stripe in 0..device.swap.layout.stripes { is_full(device.entries_in(stripe)) }
+  claim device.holder_of(slot) is not none
+}
+
+// This is what a recall finds, if it can't draw a cluster.
+pub proof fn nothing_to_lend_leaves_no_slot(device: Device, slot: Slot) {
+  require device.is_sound(), slot < device.swap.layout.slots
+  require every worker in 0..device.swap.workers { device.cached_by(worker) is none }
+  require every stripe in 0..device.swap.layout.stripes {
+    every entry in device.entries_in(stripe) {
+      not is_wanted(entry, :wholly_free) and not is_wanted(entry, :partly_used)
+    }
+  }
+
+  claim device.holder_of(slot) is not none
 }
 
 // How many of the shard's clusters have this slot.

@@ -5,6 +5,7 @@
 part of swap
 
 import ./device { Device }
+import ./stripe { is_wanted }
 
 // Whether every slot but `changed` has the holder that it had.
 spec fn keeps_holders(before: Device, after: Device, changed: Slot?) -> Bool {
@@ -67,6 +68,8 @@ pub fn draw_step(
   proved require device.is_sound() and worker.swap == device.swap
   claim device.is_sound()
   claim follows_allocation(old device, device, caller, result)
+  claim (result is not none)
+    == any entry in (old device).entries_in(stripe) { is_wanted(entry, want) }
 
   with Shards = edit device { worker.draw(stripe, want, caller) }
 }
@@ -76,8 +79,12 @@ pub fn send_home_step(edit device: Device, worker: Size) {
   claim never panics
   claim device.is_sound() and keeps_holders(old device, device, none)
 
-  // The cluster is taken back, unchanged, at the place that it was lent from.
   claim device.cached_by(worker) is none
+  claim every other in 0..device.swap.workers {
+    other == worker or identical(device.cached_by(other), (old device).cached_by(other))
+  }
+
+  // The cluster is taken back, unchanged, at the place that it was lent from.
   claim every stripe in 0..device.swap.layout.stripes {
     every index, entry in (old device).entries_in(stripe) {
       if entry is :lent(borrower) and borrower == worker {

@@ -42,7 +42,7 @@ spec fn is_partly_used(entry: Entry) -> Bool {
     and 0 < cluster.holders.count(holder => holder is none) < cluster.holders.size
 }
 
-spec fn is_wanted(entry: Entry, want: Want) -> Bool {
+pub spec fn is_wanted(entry: Entry, want: Want) -> Bool {
   match want {
     :wholly_free => is_wholly_free(entry)
     :partly_used => is_partly_used(entry)

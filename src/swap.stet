@@ -51,6 +51,19 @@ pub fn Swap.worker(self, number: Size) -> Worker {
 
 // Returns none only if, at some moment during the call, every slot was allocated.
 pub fn Worker.allocate(edit self, caller: Caller) -> Slot? {
+  // The answer is that of the one step which allocated a slot, if any did.
+  claim before Shards.allocate_cached(_, whom) { whom == caller }
+  claim before Worker.draw(caller: whom) { whom == caller }
+  claim every Shards.allocate_cached returned slot { slot is none or slot == result }
+  claim every Worker.draw returned slot { slot is none or slot == result }
+  claim if result is some(slot) {
+    Shards.allocate_cached returned some(slot) or Worker.draw returned some(slot)
+  }
+
+  claim if result is none {
+    Worker.is_device_full returned true or Worker.recall returned none
+  }
+
   slot = Shards.allocate_cached(@cache, caller) else return @refill(caller)
   @traffic.local_allocations += 1
   slot
@@ -80,6 +93,11 @@ fn Worker.is_device_full(edit self) -> Bool {
 
 // Returns none if any stripe isn't full.
 fn Worker.total_of_full_stamps(edit self) -> Int? {
+  claim if result is some(total) {
+    every stripe in 0..@swap.layout.stripes { Shards.full_stamp(stripe) returned some(_) }
+      and total == Shards.full_stamp.calls.sum(call => (call.result else none) else 0)
+  }
+
   var total = 0
   for stripe in 0..@swap.layout.stripes {
     asked = @traffic.ask_for_lock()
@@ -94,7 +112,11 @@ fn Worker.total_of_full_stamps(edit self) -> Int? {
 // Draws a cluster of this kind from the first stripe that has one. Each worker begins at a stripe
 // of its own, so most of its slots come from there, and its frees seldom meet another worker's.
 fn Worker.search(edit self, want: Want, caller: Caller) -> Slot? {
+  claim every Worker.draw returned slot { slot is none or slot == result }
+
   for step in 0..@swap.layout.stripes {
+    invariant every Worker.draw returned slot { slot is none }
+
     stripe = (@number + step) % @swap.layout.stripes
     if not @can_draw(stripe, want) { continue }
 
@@ -120,6 +142,18 @@ fn Worker.can_draw(edit self, stripe: Size, want: Want) -> Bool {
 // Has every worker give its cluster back, and then draws one. This holds every lock, so if there's
 // none to draw, the device really is full.
 fn Worker.recall(edit self, caller: Caller) -> Slot? {
+  claim every Worker.draw returned slot { slot is none or slot == result }
+
+  // Every cache is emptied first, and then every stripe is asked for both kinds of cluster.
+  claim before Worker.draw {
+    every other in 0..old @swap.workers { Swap.send_home(worker: other) called }
+  }
+
+  claim if result is none {
+    drew_nothing(:wholly_free, @swap.layout.stripes)
+      and drew_nothing(:partly_used, @swap.layout.stripes)
+  }
+
   @traffic.recalls += 1
   asked = @traffic.ask_for_lock()
   atomic Shards {
@@ -136,6 +170,11 @@ fn Worker.recall(edit self, caller: Caller) -> Slot? {
   }
 
   none
+}
+
+// Whether each of the first `stripes` has been asked for this kind of cluster, and had none.
+spec fn drew_nothing(kind: Want, stripes: Int) -> Bool {
+  every number in 0..stripes { Worker.draw(stripe: number, want: kind) returned none }
 }
 
 // Moves a cluster from the stripe to the empty cache, and allocates from it before anyone can take
@@ -178,6 +217,20 @@ fn Swap.send_home(self, worker: Size) -> ignorable Bool {
 
 // Frees one of the caller's slots. Any worker can, whichever one allocated it.
 pub fn Worker.free(edit self, caller: Caller, slot: Int) -> Freeing {
+  // The answer is that of the one step which found the slot's cluster.
+  claim before Shards.free_cached(_, whom, which) { whom == caller and which == slot }
+  claim before Worker.free_pooled(_, whom, which) { whom == caller and which == slot }
+  claim every Shards.free_cached returned answer { answer is none or answer == result }
+  claim every Worker.free_pooled returned lookup {
+    lookup is :lent(_) or lookup == :answered(result)
+  }
+
+  claim if 0 <= slot < @swap.layout.slots {
+    Shards.free_cached returned some(_) or Worker.free_pooled returned :answered(_)
+  } else {
+    result is :not_allocated and not Shards.free_cached called and not Worker.free_pooled called
+  }
+
   if not @swap.layout.has(slot) { return :not_allocated }
   if Shards.free_cached(@cache, caller, slot) is some(freeing) { return freeing }
 
