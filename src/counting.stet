@@ -15,7 +15,6 @@ proof fn only_its_keeper_has_it(device: Device, slot: Slot, key: Int) {
   claim copies_in(device.shards[key], slot) == if device.is_kept_in(slot, key) { 1 } else { 0 }
 
   if device.shards[key] is :stripe(stripe) {
-    prove stripe.entries == device.entries_in(key)
     prove every index, entry in stripe.entries {
       (entry is :pooled(cluster) and covers(cluster, slot))
         == (device.is_kept_in(slot, key) and index == device.swap.layout.home_of(slot).index)
@@ -37,18 +36,11 @@ spec fn part_below(cluster: Cluster, end: Int) -> Int {
   max(0, min(end - cluster.first, cluster.holders.size))
 }
 
-proof fn counts_one_more(shard: Shard, end: Int) {
-  claim count_below(shard, end + 1) == count_below(shard, end) + copies_in(shard, end)
-}
-
 proof fn all_count_one_more(shards: [Shard], end: Int) {
   claim shards.sum(shard => count_below(shard, end + 1))
     == shards.sum(shard => count_below(shard, end)) + shards.sum(shard => copies_in(shard, end))
 
-  if shards.last() is some(last) {
-    all_count_one_more(shards[..shards.size - 1], end)
-    counts_one_more(last, end)
-  }
+  if shards.last() is some(last) { all_count_one_more(shards[..shards.size - 1], end) }
 }
 
 proof fn counts_to(device: Device, end: Int) {
@@ -60,8 +52,6 @@ proof fn counts_to(device: Device, end: Int) {
     counts_to(device, end - 1)
     each_slot_has_one_place(device, end - 1)
     all_count_one_more(device.shards, end - 1)
-  } else {
-    prove every shard in device.shards { count_below(shard, 0) == 0 }
   }
 }
 
@@ -70,9 +60,7 @@ proof fn ends_in_device(device: Device, key: Int) {
   claim size_of(device.shards[key]) == count_below(device.shards[key], device.swap.layout.slots)
 
   slots = device.swap.layout.slots
-  only_its_keeper_has_it(device, slots, key)
   if device.shards[key] is :stripe(stripe) {
-    prove stripe.entries == device.entries_in(key)
     prove every entry in stripe.entries {
       if entry is :pooled(cluster) {
         not covers(cluster, slots) and covers(cluster, cluster.first) and cluster.first < slots

@@ -55,18 +55,10 @@ pub fn Layout.spans_in(self, stripe: Size) -> List<Span> {
   var spans = List<Span>()
   for number in stripe..@cluster_count() by @stripes {
     invariant number == stripe + spans.size * @stripes
-    invariant every index, span in spans { @fits(stripe, index, span.first, span.size) }
 
     first = number * @cluster_size
     proof numbered_span_fits(self, stripe, spans.size)
     spans.push(Span { first, size: min(@cluster_size, @slots - first) })
-  }
-
-  prove stripe + spans.size * @stripes >= @cluster_count()
-  prove every slot in 0..@slots {
-    if @home_of(slot).stripe == stripe { @home_of(slot).index < spans.size }
-  } by {
-    home_is_before(self, slot, spans.size)
   }
 
   spans
@@ -77,19 +69,4 @@ proof fn numbered_span_fits(layout: Layout, stripe: Int, index: Int) {
 
   spec first = (stripe + index * layout.stripes) * layout.cluster_size
   claim layout.fits(stripe, index, first, min(layout.cluster_size, layout.slots - first))
-
-  number = stripe + index * layout.stripes
-  prove number % layout.stripes == stripe and number / layout.stripes == index
-  prove every slot: Slot {
-    (first <= slot < first + layout.cluster_size) == (slot / layout.cluster_size == number)
-  }
-}
-
-proof fn home_is_before(layout: Layout, slot: Slot, index: Int) {
-  require slot < layout.slots
-  claim if layout.home_of(slot).stripe + index * layout.stripes >= layout.cluster_count() {
-    layout.home_of(slot).index < index
-  }
-
-  prove slot / layout.cluster_size < layout.cluster_count()
 }
