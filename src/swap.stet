@@ -87,6 +87,12 @@ fn Worker.refill(edit self, caller: Caller) -> Slot? {
 // only reads, one stripe at a time, so it looks twice. Stamps never fall, so if their total is the
 // same, every stripe was full between the two looks.
 fn Worker.is_device_full(edit self) -> Bool {
+  claim if result {
+    Worker.total_of_full_stamps.calls.size == 2
+      and last Worker.total_of_full_stamps returned some(total)
+      and every Worker.total_of_full_stamps returned look { look == total }
+  }
+
   total = @total_of_full_stamps() else return false
   @total_of_full_stamps() == total
 }
