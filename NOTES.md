@@ -27,6 +27,8 @@
 - A slot number outside the device is refused like any other that isn't allocated.
 - If the cluster size doesn't divide the device, the last cluster is short.
 - A cached cluster isn't counted as wholly free, even if all its slots have been freed.
+- An allocation makes no recall if every cluster is already in the pool and full, so the report can
+  show far fewer recalls than refusals.
 - Workers keep their slots and their caches when they finish, and the report describes that moment.
 - A worker allocates a batch of 1 to `--batch` slots, or frees one of its batches at random. It
   leans toward whichever brings it nearer to its equal share of `--fill`.

@@ -16,14 +16,17 @@ the device, and reports contention, fragmentation and the slots lost to partial 
     tmp/main --help
 
 It exits with 1 if it sees a rule broken, 2 for a bad option and 3 if the report can't be written.
-It needs about 25 bytes of memory a slot, and more if clusters are tiny. A full device is slow, and
-very slow with far more workers than cores, since it takes every lock to be sure that it's full.
+At its peak it needs about 40 bytes of memory a slot at the default fill, from 25 if the device is
+unused to 48 if it's full. That rises to about 80 with `--batch 1`, and 235 with `--cluster-size 1`.
+A nearly full device is slow, since each recall takes every lock. On 4 cores, `--fill 120` runs at a
+tenth of the default's speed, and 256 workers on a tiny device at a few hundredths or less.
 
 ## Reading the report
 
 - **Contention.** A shared lock is a stripe's or another worker's, and locks that are taken
   together count as one. One in 17 is timed, from asking for it to holding it, which includes some
-  tens of nanoseconds even if it's free. A worker's waits for just its own cache aren't measured.
+  tens of nanoseconds even if it's free. Looking at whether a stripe is full or can lend counts as a
+  lock too. A worker's waits for just its own cache aren't measured.
 - **Slots.** An unallocated slot is *cached* if its cluster is in a worker's cache, and *free* if
   it's in the pool.
 - **Fragmentation.** A free slot is *scattered* if its cluster is partly used. A *run* is a stretch
@@ -37,27 +40,53 @@ The pool is split into *stripes*, and each stripe and each cache has its own loc
 (src/shards.stet). A cluster records who holds each of its slots (src/cluster.stet). It's either in
 its home stripe (src/stripe.stet) or in one cache, and moves in one step under both locks
 (src/swap.stet). A free looks in the worker's own cache, then asks the stripe, and follows the
-cluster to another cache if it's lent. src/load.stet is the load generator.
+cluster to another cache if it's lent. To find that the device is full, a worker reads every stripe
+twice, one at a time. src/load.stet is the load generator.
 
 ## What's proved, and what isn't
 
-**Proved,** for one cluster or one stripe at a time:
-- A cluster hands out only a slot that nobody holds, changes no other slot's holder, and refuses
-  only when it's full.
-- A cluster frees a slot exactly when that caller holds it. Any other free is refused and changes
-  nothing, in the cluster or in its stripe.
+**Proved for the whole device,** with any layout and any number of workers. A *step* is what a
+thread does without letting go of its locks: allocating from a cache, drawing a cluster, giving one
+back, or freeing in a cache or a stripe. The compiler checks that nothing else changes the device.
+Each step is proved from any state that the others can leave, so these hold in any order
+(src/steps.stet and src/device.stet):
+- Each of the device's slots is in exactly one cluster, which is in one stripe or one cache. The
+  clusters add up to the device's size. On a new device, nobody holds any slot.
+- A slot that's handed out had no holder and becomes the caller's. No other slot changes hands.
+- A free is accepted exactly when that caller holds the slot, wherever its cluster is. Any other
+  free is refused and changes nothing.
+- A cluster is taken back, unchanged, at the place that it was lent from.
+- A call to allocate or free returns the answer of the step that acted for it.
+
+**Proved of the parts:**
 - A stripe counts a cluster as wholly free exactly when it has the cluster and nobody holds any of
-  its slots. It keeps no copy of one that it lends, and takes one back unchanged.
+  its slots. It lends a kind of cluster exactly when it has one, and a cluster refuses to allocate
+  only when it's full.
+- An allocation is only refused after two matching looks that found every stripe full, or a recall
+  that emptied every cache and found nothing to draw. On a device in either state, every slot is
+  held. A full stripe doesn't change without raising the stamp that the looks compare.
+- A stripe's part of a snapshot has every cluster that it hasn't lent. A snapshot passes the audit
+  exactly when its clusters cover the device's slots once, in order, and each is counted as what it
+  is. Its allocated, cached and free totals each count their own kind of slot, and add up.
+- A report is only written after a snapshot has passed the audit, and a failed run exits with 1.
 
-It's also proved that a snapshot's allocated, cached and free slots add up to the size of its
-clusters, and that if it passes the audit, those don't overlap and add up to the device's size.
+**Where the proofs stop.** They can't see locks, so they run the manager's code on a copy of the
+shards that has none. They don't say that a call ends or how long it takes, and only the step that
+gives a cluster back is proved never to panic.
 
-**Only tested:** everything that involves the caches or more than one lock. That covers finding a
-slot's cluster, moving clusters, single ownership and the slot total across the whole device, and
-that "full" is only said of a full device. Simulated threads run in many orders. Their answers have
-to match some sequential order of a plain model, and ownership and the total are checked at every
-step. The load generator and the report's figures are only tested too.
+**Only tested:**
+- That each step holds the locks that it needs, and that the copy behaves as the locked shards do.
+  Simulated threads run in many orders, on devices of up to 9 slots with 2 to 4 workers. Their
+  answers have to match some sequential order of a plain model, and ownership and the total are
+  checked at every step.
+- That the pieces about a refusal fit together, so that "full" is only said of a device that was
+  full at one moment.
+- Which cluster is drawn, when clusters are recalled, and gathering a snapshot from the shards.
+- That 256 real threads on a full device finish in time (test/run.sh).
+- The load generator, its use of the seed, and the report's other figures. Memory is measured by
+  hand.
 
 **Checked on every run:** each of a worker's frees is accepted, and each second free is refused. At
 the end, every slot is in exactly one place, each cluster is counted as what it is, and the device
-agrees with what the workers believe that they hold.
+agrees with what the workers believe that they hold. Tests plant faults in the manager's answers,
+and expect these checks to fail the run.
