@@ -75,3 +75,12 @@ test "a number that's out of range is refused" with scenarios {
     expect result.stderr.contains(arguments.cut(' ').0)
   })
 }
+
+test "workers and stripes that can't each have a lock of their own are refused" with scenarios {
+  crowd = each("--workers 256", "--workers 241", "--stripes 253", "--workers 129 --stripes 128")
+  with_tool(() => {
+    result = run_command("{crowd} --slots 8 --operations 0")
+    expect result.exit_code == 2 and result.stdout == ""
+    expect result.stderr.contains("--workers")
+  })
+}
