@@ -9,7 +9,12 @@ import ./snapshot { ClusterView, Snapshot }
 import ./stripe { Lookup, Stripe, Want }
 import ./traffic { Traffic }
 
-pub data Swap { layout: Layout, workers: Count }
+// In a longer list of shards, the runtime gives two of them the same lock. Its manual only promises
+// 128, so test/locks.stet tries this many on real threads.
+pub const most_shards = 256
+
+// Each stripe and each cache has a lock of its own.
+pub data Swap { layout: Layout, workers: Count } where layout.stripes + workers <= most_shards
 
 // Returns the state of an unused device, to provide `Shards` with.
 pub fn Swap.new_shards(self) -> List<Shard> {
