@@ -15,11 +15,12 @@ the device, and reports contention, fragmentation and the slots lost to partial 
     tmp/main --stripes 1 --cluster-size 1  # and nothing to cache, so everything takes that lock
     tmp/main --help
 
+There can be 256 workers and stripes in all, so the default stripes leave room for 240 workers.
 It exits with 1 if it sees a rule broken, 2 for a bad option and 3 if the report can't be written.
 At its peak it needs about 40 bytes of memory a slot at the default fill, from 25 if the device is
 unused to 48 if it's full. That rises to about 80 with `--batch 1`, and 235 with `--cluster-size 1`.
 A nearly full device is slow, since each recall takes every lock. On 4 cores, `--fill 120` runs at a
-tenth of the default's speed, and 256 workers on a tiny device at a few hundredths or less.
+tenth of the default's speed, and 240 workers on a tiny device at a few hundredths or less.
 
 ## Reading the report
 
@@ -45,7 +46,7 @@ twice, one at a time. src/load.stet is the load generator.
 
 ## What's proved, and what isn't
 
-**Proved for the whole device,** with any layout and any number of workers. A *step* is what a
+**Proved for the whole device,** with any layout and workers that it accepts. A *step* is what a
 thread does without letting go of its locks: allocating from a cache, drawing a cluster, giving one
 back, or freeing in a cache or a stripe. The compiler checks that nothing else changes the device.
 Each step is proved from any state that the others can leave, so these hold in any order
@@ -79,10 +80,11 @@ gives a cluster back is proved never to panic.
   Simulated threads run in many orders, on devices of up to 9 slots with 2 to 4 workers. Their
   answers have to match some sequential order of a plain model, and ownership and the total are
   checked at every step.
+- That a worker can use its cache while any other lock is held (test/locks.stet, on real threads).
 - That the pieces about a refusal fit together, so that "full" is only said of a device that was
   full at one moment.
 - Which cluster is drawn, when clusters are recalled, and gathering a snapshot from the shards.
-- That 256 real threads on a full device finish in time (test/run.sh).
+- That 240 real threads on a full device finish in time (test/run.sh).
 - The load generator, its use of the seed, and the report's other figures. Memory is measured by
   hand.
 

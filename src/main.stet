@@ -4,7 +4,7 @@ import ./layout { Count, Layout }
 import ./load { Load, Positive }
 import ./report
 import ./shards { Shards }
-import ./swap { Swap, Worker }
+import ./swap { Swap, Worker, most_shards }
 
 // The shards only change by the steps that src/steps.stet proves. The rest of these only read.
 claim never uses Shards except [
@@ -20,31 +20,36 @@ claim never uses Shards except [
   Shards.view_cached,
 ]
 
-// The runtime starts no more threads than this.
-type Workers = Int where 1 <= it <= 256
-
-// More stripes than there can be workers would only take memory.
-type Stripes = Int where 1 <= it <= 256
+// A number of workers or of stripes, which leaves room for at least one of the other.
+type ShardCount = Int where 1 <= it < most_shards
 
 // A worker may search every stripe for a wholly free cluster, so having many makes that slow.
 const most_default_stripes = 16
 
 // Drives a simulated swap device from many threads, and reports how it coped.
 data Options {
-  workers: Workers = 4,          // threads, each with a cache of its own
+  workers: ShardCount = 4,       // threads, each with a cache of its own
   slots: Count = 262_144,        // slots on the device
   cluster_size: Count = 256,     // slots in a cluster
-  stripes: Stripes?,             // locks in the pool (by default one a worker, up to 16)
+  stripes: ShardCount?,          // locks in the pool (by default one a worker, up to 16)
   operations: Size = 1_000_000,  // allocations and frees for each worker
   fill: Positive = 90,           // percent of the device that the workers try to hold
   batch: Positive = 32,          // most slots that are allocated, and freed, together
   seed: Int = 1,                 // seed for the workers' random choices
 }
+  where workers + stripe_count(stripes, workers) <= most_shards,
+    "--workers and --stripes (up to 16 by default) can't add up to more than 256"
 
 Options is cli.Cli
 
+fn stripe_count(asked: ShardCount?, workers: ShardCount) -> ShardCount {
+  asked else min(workers, most_default_stripes)
+}
+
 fn Options.swap(self) -> Swap {
-  stripes = @stripes else min(@workers, most_default_stripes)
+  claim never panics
+
+  stripes = stripe_count(@stripes, @workers)
   Swap { layout: Layout { slots: @slots, cluster_size: @cluster_size, stripes }, workers: @workers }
 }
 

@@ -84,3 +84,19 @@ test "workers and stripes that can't each have a lock of their own are refused" 
     expect result.stderr.contains("--workers")
   })
 }
+
+test "any workers and stripes that have a lock each are accepted" with scenarios {
+  (crowd, stripes) = each(
+    ("--workers 3", "3"),
+    ("--workers 17", "16"),
+    ("--workers 240", "16"),
+    ("--workers 255 --stripes 1", "1"),
+    ("--workers 128 --stripes 128", "128"),
+    ("--workers 1 --stripes 255", "255"),
+  )
+
+  with_tool(() => {
+    result = run_command("{crowd} --slots 8 --operations 0")
+    expect result.exit_code == 0 and figure(result.stdout, "stripes") == stripes
+  })
+}

@@ -38,14 +38,15 @@ run_and_count --workers 16 --slots 101 --cluster-size 8 --fill 150 --batch 3 --o
 expect "$(figure 'refused, as the device was full')" -gt 0
 
 # A crowd on a full device keeps going, and seldom takes every lock to be refused.
-run_and_count --workers 256 --slots 10 --operations 3000
+run_and_count --workers 240 --slots 10 --operations 3000
 expect "$(figure 'recalls under pressure')" -lt $(($(figure 'refused, as the device was full') / 4))
 
 # So does one that keeps freeing slots, and racing to draw them again.
-run_and_count --workers 256 --slots 1000 --cluster-size 8 --fill 300 --operations 2000
+run_and_count --workers 240 --slots 1000 --cluster-size 8 --fill 300 --operations 2000
 
 # The most workers, the smallest device, and a large one.
-run_and_count --workers 256 --operations 5000 --fill 100
+run_and_count --workers 240 --operations 5000 --fill 100
+run_and_count --workers 255 --stripes 1 --operations 5000 --fill 100
 run_and_count --slots 1 --operations 10000
 run_and_count --slots 16777216 --operations 2000000
 
