@@ -60,6 +60,7 @@ Each step is proved from any state that the others can leave, so these hold in a
 - A call to allocate or free returns the answer of the step that acted for it.
 
 **Proved of the parts:**
+- An allocation touches only the worker's own cache, unless that has no slot to give.
 - A stripe counts a cluster as wholly free exactly when it has the cluster and nobody holds any of
   its slots. It lends a kind of cluster exactly when it has one, and a cluster refuses to allocate
   only when it's full.
@@ -80,7 +81,8 @@ gives a cluster back is proved never to panic.
   Simulated threads run in many orders, on devices of up to 9 slots with 2 to 4 workers. Their
   answers have to match some sequential order of a plain model, and ownership and the total are
   checked at every step.
-- That a worker can use its cache while any other lock is held (test/locks.stet, on real threads).
+- That a worker can use its cache while any other lock is held, and needs only one stripe's lock
+  more to change clusters there (test/locks.stet, on real threads).
 - That the pieces about a refusal fit together, so that "full" is only said of a device that was
   full at one moment.
 - Which cluster is drawn, when clusters are recalled, and gathering a snapshot from the shards.

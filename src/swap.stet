@@ -69,6 +69,11 @@ pub fn Worker.allocate(edit self, caller: Caller) -> Slot? {
     Worker.is_device_full returned true or Worker.recall returned none
   }
 
+  // Nothing but the worker's own cache is touched, unless that has no slot to give.
+  claim before Shards.allocate_cached(key, _) { key == old @cache }
+  claim before Worker.refill { Shards.allocate_cached returned none }
+  claim never uses Shards except [Shards.allocate_cached, Worker.refill]
+
   slot = Shards.allocate_cached(@cache, caller) else return @refill(caller)
   @traffic.local_allocations += 1
   slot

@@ -75,6 +75,18 @@ fn are_caches_private(stripes: Count) -> Bool {
   }
 }
 
+// A worker draws a cluster, uses it up and draws another, while the locks of the other worker's
+// cache and stripe are held.
+fn are_draws_private() -> Bool {
+  swap = Swap { layout: Layout { slots: 100, cluster_size: 1, stripes: 2 }, workers: 2 }
+  with Shards = swap.new_shards() {
+    runs_beside([1, 3], () => {
+      var worker = swap.worker(0)
+      for _ in 0..2 { _ = worker.allocate(ann) }
+    })
+  }
+}
+
 // The first call draws a cluster, and later ones find it in the cache.
 fn allocate_and_free(swap: Swap, number: Size) {
   var worker = swap.worker(number)
@@ -88,6 +100,11 @@ fn main() -> u8 {
       Log.line("with {stripes} stripes, a worker needed another lock to use its own cache")
       return 1
     }
+  }
+
+  if not are_draws_private() {
+    Log.line("a worker needed more than its cache and its stripe to change clusters")
+    return 1
   }
 
   0
