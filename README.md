@@ -70,6 +70,8 @@ Each step is proved from any state that the others can leave, so these hold in a
 - A stripe's part of a snapshot has every cluster that it hasn't lent. A snapshot passes the audit
   exactly when its clusters cover the device's slots once, in order, and each is counted as what it
   is. Its allocated, cached and free totals each count their own kind of slot, and add up.
+- In an audited snapshot, the count of wholly free clusters is just the pool's that nobody holds any
+  of, and the scattered slots are all the other free ones.
 - A report is only written after a snapshot has passed the audit, and a failed run exits with 1.
 
 **Where the proofs stop.** They can't see locks, so they run the manager's code on a copy of the
@@ -87,8 +89,8 @@ gives a cluster back is proved never to panic.
   full at one moment.
 - Which cluster is drawn, when clusters are recalled, and gathering a snapshot from the shards.
 - That 240 real threads on a full device finish in time (test/run.sh).
-- The load generator, its use of the seed, and the report's other figures. Memory is measured by
-  hand.
+- The load generator, its use of the seed, the report's other figures, and that each figure is in
+  the right row. Memory is measured by hand.
 
 **Checked on every run:** each of a worker's frees is accepted, and each second free is refused. At
 the end, every slot is in exactly one place, each cluster is counted as what it is, and the device

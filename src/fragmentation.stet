@@ -1,5 +1,5 @@
 // How scattered a device's unallocated slots are.
-import ./snapshot { Snapshot }
+import ./snapshot { ClusterView, Snapshot }
 
 pub data Fragmentation {
   // The clusters in the pool, and those in caches.
@@ -14,7 +14,27 @@ pub data Fragmentation {
   longest_run: Int = 0,
 }
 
+spec fn is_free_in_pool(cluster: ClusterView) -> Bool {
+  cluster.place is :pooled(_) and every holder in cluster.holders { holder is none }
+}
+
 pub fn measure(snapshot: Snapshot) -> Fragmentation {
+  // After an audit, the wholly free clusters are just the pool's that nobody holds any of, and the
+  // stranded slots are all the free ones of its other clusters.
+  claim if every cluster in snapshot.clusters { cluster.is_counted_rightly() } {
+    result.wholly_free == snapshot.clusters.count(cluster => is_free_in_pool(cluster))
+  }
+
+  claim if every cluster in snapshot.clusters { cluster.is_counted_rightly() } {
+    result.stranded == snapshot.clusters.sum(cluster => {
+      if cluster.place is :cached(_) or is_free_in_pool(cluster) {
+        0
+      } else {
+        cluster.holders.count(holder => holder is none)
+      }
+    })
+  }
+
   var measured = Fragmentation {}, run = 0
   for cluster in snapshot.clusters {
     match cluster.place {

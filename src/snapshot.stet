@@ -5,7 +5,7 @@ import ./layout { Slot }
 // A pooled cluster has the usage that its stripe counts it under, which the audit checks.
 pub type Place = cached(worker: Size) | pooled(Usage)
 
-pub data ClusterView { first: Slot, holders: List<Caller?>, place: Place }
+pub data ClusterView { first: Slot, holders: List<Caller?>, place: Place } where holders.size >= 1
 
 // Every cluster that was found in a cache or a stripe, in the order of their slots.
 pub data Snapshot { clusters: List<ClusterView> }
@@ -56,7 +56,7 @@ pub spec fn usage_of(holders: [Caller?]) -> Usage {
 
 spec fn ClusterView.has(self, slot: Int) -> Bool { @first <= slot < @first + @holders.size }
 
-spec fn ClusterView.is_counted_rightly(self) -> Bool {
+pub spec fn ClusterView.is_counted_rightly(self) -> Bool {
   match @place {
     :cached(_) => true
     :pooled(:wholly_free) => every holder in @holders { holder is none }
