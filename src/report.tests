@@ -78,6 +78,16 @@ test "each figure goes in its own row" {
     """
 }
 
+test "each kind of cluster is counted in its own row" {
+  scatter = Fragmentation { wholly_free: 1, partly_used: 2, full: 3, cached: 4 }
+  expect fragmentation_section(scatter, Totals {}).lines()[1..5] == [
+    "  wholly free clusters                         1",
+    "  partly used clusters                         2",
+    "  full clusters                                3",
+    "  cached clusters                              4",
+  ]
+}
+
 test percent {
   1, 3 => "33.3%"
   3, 3 => "100.0%"

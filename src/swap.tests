@@ -167,6 +167,20 @@ test "a worker counts its draws, its recalls and its shared locks"
   }
 }
 
+test "one shared lock in 17 is timed, whichever step takes it" with Shards = small.new_shards() {
+  // Each head start makes other locks the timed ones.
+  var worker = small.worker(0)
+  for _ in 0..each(0..17) { _ = worker.free(ann, 0) }
+
+  // This follows a cluster to another cache, and then draws, gives back, recalls and is refused.
+  expect allocate_many(1, 1) == [4]
+  expect worker.free(bo, 4) == :held_by_another
+  for _ in 0..12 { _ = worker.allocate(ann) }
+
+  expect worker.traffic.recalls > 0
+  expect worker.traffic.timed_locks == worker.traffic.shared_locks / 17
+}
+
 type Few = Int where 1 <= it <= 3
 type SlotCount = Int where 1 <= it <= 6
 type WorkerNumber = Int where 0 <= it < 3
