@@ -13,6 +13,24 @@
   when one that has used up a wholly free cluster finds no other. From then on they draw partly used
   clusters, and give those back whenever the pool has nothing left to lend. The thread that's short
   makes the move for the others, so an idle thread holds nobody up.
+- **Are more than 256 workers and stripes in all needed?** They're refused, because the runtime
+  would give some caches the pool's locks. The alternative is to run them with a warning that the
+  contention figures aren't this design's.
+- **Should waits for a worker's own cache count as contention?** They don't, so that the local path
+  never reads the clock. But other workers' frees and recalls take that lock too. On a device of one
+  cluster (`--cluster-size 262144`), the report misses about half of the long waits, and at the
+  defaults a tenth. The alternative is to time those locks as well, in rows of their own.
+- **Should a device that's too large for the machine be refused?** It isn't, so the run takes memory
+  until it's stopped. `--slots 4294967296` would need over 100 GB. The alternative is to refuse by
+  an estimate, which would turn away some runs that fit.
+- **How fast does a crowded or finely striped device have to be?** A recall takes every lock, and a
+  search may look at every stripe. On 4 cores, 240 workers that keep freeing on a full device make
+  0.3 million operations a second, so a run of the default length takes over ten minutes.
+  `--stripes 252` makes the default load about 20 times slower, and its lock count is mostly those
+  looks. The alternative is a summary of which stripes can lend, which all threads would share.
+- **Should `--fill` be kept when a batch is larger than a worker's share?** A batch isn't cut to
+  fit, so the device ends up fuller: `--workers 240 --slots 10000 --fill 10` holds over 25%. The
+  alternative is smaller batches than `--batch` asks for.
 
 ## Rules that must always hold
 1. No slot is ever held by two owners at once, where an owner is a caller or a thread's cache.
@@ -22,6 +40,8 @@
 5. A freed slot goes back to its own cluster, wherever that cluster is.
 6. Nobody is told that the device is full while a slot is unallocated, even in another thread's
    cache.
+7. Each stripe and each cache has a lock of its own, and handing out a cached slot takes only that
+   cache's.
 
 ## Other rules
 - A slot number outside the device is refused like any other that isn't allocated.

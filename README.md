@@ -18,7 +18,9 @@ the device, and reports contention, fragmentation and the slots lost to partial 
 There can be 256 workers and stripes in all, so the default stripes leave room for 240 workers.
 It exits with 1 if it sees a rule broken, 2 for a bad option and 3 if the report can't be written.
 At its peak it needs about 40 bytes of memory a slot at the default fill, from 25 if the device is
-unused to 48 if it's full. That rises to about 80 with `--batch 1`, and 235 with `--cluster-size 1`.
+unused to 48 if it's full. That rises to about 80 with `--batch 1`, and 235 with `--cluster-size 1`,
+and by up to 10 for a cluster size just above a power of two. It doesn't check beforehand that the
+machine has that much. If memory runs out, it exits with 102, or the system may kill it.
 A nearly full device is slow, since each recall takes every lock. On 4 cores, `--fill 120` runs at a
 tenth of the default's speed, and 240 workers on a tiny device at a few hundredths or less.
 
@@ -91,6 +93,8 @@ gives a cluster back is proved never to panic.
 - That 240 real threads on a full device finish in time (test/run.sh).
 - The load generator, its use of the seed, the report's other figures, and that each figure is in
   the right row. Memory is measured by hand.
+
+Nothing checks that a lock's timing ends after the lock is held, and not before.
 
 **Checked on every run:** each of a worker's frees is accepted, and each second free is refused. At
 the end, every slot is in exactly one place, each cluster is counted as what it is, and the device
