@@ -77,8 +77,8 @@ Each step is proved from any state that the others can leave, so these hold in a
 - A report is only written after a snapshot has passed the audit, and a failed run exits with 1.
 
 **Where the proofs stop.** They can't see locks, so they run the manager's code on a copy of the
-shards that has none. They don't say that a call ends or how long it takes, and only the step that
-gives a cluster back is proved never to panic.
+shards that has none. They don't say that a call ends or how long it takes, and of the steps, only
+the one that gives a cluster back is proved never to panic.
 
 **Only tested:**
 - That each step holds the locks that it needs, and that the copy behaves as the locked shards do.
