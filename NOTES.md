@@ -1,33 +1,10 @@
 # Notes
 
 ## Open questions about the spec
-- **Who may free a slot?** The spec only refuses a slot that isn't allocated. That would let a
-  caller free a slot a second time after someone else has got it, and the slot would then be handed
-  to a third. So each slot records its caller, and a free for any other caller is refused too. Any
-  thread may make the free on the caller's behalf.
-- **How private is a thread's cache?** A slot can be freed from any thread, goes back to its
-  cluster, and is refused at once if it isn't allocated, so other threads have to be able to reach
-  a cached cluster. Each cache therefore has a lock of its own. Handing out a slot takes only that
-  lock, and never one of the pool's.
-- **When are free clusters "short"?** The spec gives no threshold. All threads give theirs back
-  when one that has used up a wholly free cluster finds no other. From then on they draw partly used
-  clusters, and give those back whenever the pool has nothing left to lend. The thread that's short
-  makes the move for the others, so an idle thread holds nobody up.
-- **Are more than 256 workers and stripes in all needed?** They're refused, because the runtime
-  would give some caches the pool's locks. The alternative is to run them with a warning that the
-  contention figures aren't this design's.
 - **Should waits for a worker's own cache count as contention?** They don't, so that the local path
   never reads the clock. But other workers' frees and recalls take that lock too. On a device of one
   cluster (`--cluster-size 262144`), the report misses about half of the long waits, and at the
   defaults a tenth. The alternative is to time those locks as well, in rows of their own.
-- **Should a device that's too large for the machine be refused?** It isn't, so the run takes memory
-  until it's stopped. `--slots 4294967296` would need over 100 GB. The alternative is to refuse by
-  an estimate, which would turn away some runs that fit.
-- **How fast does a crowded or finely striped device have to be?** A recall takes every lock, and a
-  search may look at every stripe. On 4 cores, 240 workers that keep freeing on a full device make
-  0.3 million operations a second, so a run of the default length takes over ten minutes.
-  `--stripes 252` makes the default load about 20 times slower, and its lock count is mostly those
-  looks. The alternative is a summary of which stripes can lend, which all threads would share.
 - **Should `--fill` be kept when a batch is larger than a worker's share?** A batch isn't cut to
   fit, so the device ends up fuller: `--workers 240 --slots 10000 --fill 10` holds over 25%. The
   alternative is smaller batches than `--batch` asks for.
@@ -44,6 +21,14 @@
    cache's.
 
 ## Other rules
+- A free names its caller, so that a second free can't take a slot from whoever has got it since.
+  Any thread may make the free on the caller's behalf.
+- Free clusters are "short" when a thread that has used up a wholly free cluster finds no other. All
+  threads then give theirs back. From then on they draw partly used clusters, and give those back
+  whenever the pool has nothing left to lend. The thread that's short makes the move for the others,
+  so an idle thread holds nobody up.
+- No speed is promised on a crowded or finely striped device, since a recall takes every lock and a
+  search may look at every stripe.
 - A slot number outside the device is refused like any other that isn't allocated.
 - If the cluster size doesn't divide the device, the last cluster is short.
 - A cached cluster isn't counted as wholly free, even if all its slots have been freed.
