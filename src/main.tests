@@ -100,3 +100,20 @@ test "any workers and stripes that have a lock each are accepted" with scenarios
     expect result.exit_code == 0 and figure(result.stdout, "stripes") == stripes
   })
 }
+
+test "a batch that's larger than a worker's share is refused" with scenarios {
+  (arguments, largest) = each(
+    ("--workers 8 --slots 4096 --fill 20 --batch 512", "102"),
+    ("--workers 8 --slots 4096 --fill 20 --batch 103", "102"),
+    ("--workers 240 --slots 10000 --fill 10 --batch 32", "4"),
+    ("--workers 2 --slots 250 --fill 150 --batch 188", "187"),
+    ("--workers 240 --slots 10 --batch 2", "1"),
+    ("--batch 58983", "58982"),
+  )
+
+  with_tool(() => {
+    result = run_command("{arguments} --operations 0")
+    expect result.exit_code == 2 and result.stdout == ""
+    expect result.stderr.contains("--batch can't be more than {largest},")
+  })
+}

@@ -33,6 +33,11 @@ expect "$(figure 'recalls under pressure')" -gt 0
 run_and_count --fill 1 --operations 100000
 expect "$(figure 'drawn partly used')" -eq 0
 
+# The fill is kept even though each worker's share is only 4 slots.
+run_and_count --workers 240 --slots 10000 --fill 10 --operations 5000
+expect "$(figure allocated)" -ge 900
+expect "$(figure allocated)" -le 1100
+
 # There are more workers than clusters, and they want more than there is.
 run_and_count --workers 16 --slots 101 --cluster-size 8 --fill 150 --batch 3 --operations 20000
 expect "$(figure 'refused, as the device was full')" -gt 0
