@@ -20,6 +20,12 @@ pub data Load {
   seed: Int,
 }
 
+// Whether every worker could hold a batch of this size without going over the fill. A batch of one
+// slot always fits, since there's none smaller.
+pub spec fn fits_share(swap: Swap, fill: Int, batch: Int) -> Bool {
+  batch <= 1 or 100 * batch * swap.workers <= swap.layout.slots * fill
+}
+
 pub data Tally { allocated: Int = 0, device_full: Int = 0, freed: Int = 0, refused: Int = 0 }
 
 pub data Outcome { tally: Tally, traffic: Traffic, elapsed: Duration, snapshot: Snapshot }
@@ -58,6 +64,8 @@ fn Driver.work(edit self, swap: Swap, load: Load) {
 
 // Allocates a batch, which ends early if the device is full. Returns the number of operations.
 fn Driver.page_out(edit self, count: Size) -> Size {
+  claim Worker.allocate.calls.size <= count
+
   var batch = List<Slot>(), operations = 0
   while operations < count {
     operations += 1
@@ -103,6 +111,14 @@ locked port Finished = Roll { add, take_all }
 
 // Runs the load on a new device, and fails if the manager is seen to break a rule.
 pub fn run(swap: Swap, load: Load) -> Outcome {
+  proved require fits_share(swap, load.fill, load.batch)
+
+  // Slots are only allocated in batches, and none is larger than a worker's share.
+  claim never uses Worker.allocate except [Driver.page_out]
+  claim before Driver.page_out(_, count) {
+    count <= load.batch and fits_share(swap, load.fill, count)
+  }
+
   claim if succeeds { result.snapshot.find_fault(swap.layout.slots) is none }
 
   with Shards = swap.new_shards(), Finished = Roll {} {
