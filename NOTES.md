@@ -5,9 +5,6 @@
   never reads the clock. But other workers' frees and recalls take that lock too. On a device of one
   cluster (`--cluster-size 262144`), the report misses about half of the long waits, and at the
   defaults a tenth. The alternative is to time those locks as well, in rows of their own.
-- **Should `--fill` be kept when a batch is larger than a worker's share?** A batch isn't cut to
-  fit, so the device ends up fuller: `--workers 240 --slots 10000 --fill 10` holds over 25%. The
-  alternative is smaller batches than `--batch` asks for.
 
 ## Rules that must always hold
 1. No slot is ever held by two owners at once, where an owner is a caller or a thread's cache.
@@ -19,6 +16,8 @@
    cache.
 7. Each stripe and each cache has a lock of its own, and handing out a cached slot takes only that
    cache's.
+8. No batch is larger than a worker's share, and a `--batch` that's given is used or refused, never
+   changed.
 
 ## Other rules
 - A free names its caller, so that a second free can't take a slot from whoever has got it since.
@@ -35,8 +34,8 @@
 - An allocation makes no recall if every cluster is already in the pool and full, so the report can
   show far fewer recalls than refusals.
 - Workers keep their slots and their caches when they finish, and the report describes that moment.
-- A worker allocates a batch of 1 to `--batch` slots, or frees one of its batches at random. It
-  leans toward whichever brings it nearer to its equal share of `--fill`.
+- A worker allocates a batch of any size up to the largest, or frees one of its batches at random.
+  It leans toward whichever brings it nearer to its share, which isn't rounded for this.
 - An allocation that finds the device full counts as an operation, and ends its batch. After one
   freed batch in 16, a worker frees a slot a second time, which doesn't count as one.
 - With one worker, the seed decides everything but the timings. With more, runs differ.

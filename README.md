@@ -15,6 +15,11 @@ the device, and reports contention, fragmentation and the slots lost to partial 
     tmp/main --stripes 1 --cluster-size 1  # and nothing to cache, so everything takes that lock
     tmp/main --help
 
+A worker's *share* is slots × fill ÷ 100 ÷ workers, rounded down, and at least 1. Workers allocate
+and free slots in batches, of up to 32 or the share, whichever is less. `--batch` sets another
+largest size, and is refused if that's above the share. The fill is only an average, so a run may
+end above or below it, and it can't be kept with less than a slot for each worker.
+
 There can be 256 workers and stripes in all, so the default stripes leave room for 240 workers.
 It exits with 1 if it sees a rule broken, 2 for a bad option and 3 if the report can't be written.
 At its peak it needs about 40 bytes of memory a slot at the default fill, from 25 if the device is

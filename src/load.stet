@@ -20,6 +20,12 @@ pub data Load {
   seed: Int,
 }
 
+// How many slots each worker tries to hold, rounded down but at least 1. A fill has no upper limit,
+// so this may not fit in an Int.
+pub fn share(swap: Swap, fill: Positive) -> i128 {
+  max(i128(swap.layout.slots) * fill / 100 / swap.workers, 1)
+}
+
 // Whether every worker could hold a batch of this size without going over the fill. A batch of one
 // slot always fits, since there's none smaller.
 pub spec fn fits_share(swap: Swap, fill: Int, batch: Int) -> Bool {
@@ -49,11 +55,11 @@ fn Driver.new(swap: Swap, number: Size, seed: Int) -> Driver {
 
 // A worker is as likely to page out as in when it holds its share, and drifts back toward that.
 fn Driver.work(edit self, swap: Swap, load: Load) {
-  share = F64(swap.layout.slots) * F64(load.fill) / 100.0 / F64(swap.workers)
+  exact_share = F64(swap.layout.slots) * F64(load.fill) / 100.0 / F64(swap.workers)
   var left = load.operations
   while left > 0 {
     held = @tally.allocated - @tally.freed
-    left -= if @rng.float() >= F64(held) / (2.0 * share) {
+    left -= if @rng.float() >= F64(held) / (2.0 * exact_share) {
       count = 1 + @rng.below(load.batch)
       @page_out(min(count, left))
     } else {

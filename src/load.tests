@@ -7,7 +7,8 @@ fn device(slots: Count, workers: Count) -> Swap {
 }
 
 test "each worker makes its operations, and holds what it hasn't freed" (seed: u8) {
-  load = Load { operations: 25, fill: each(1, 60, 300), batch: 5, seed }
+  (fill, batch) = each((1, 1), (60, 2), (300, 5))
+  load = Load { operations: 25, fill, batch, seed }
   outcome = simulate(only: [], () => run(device(14, 3), load))
   tally = outcome.tally
   expect tally.allocated + tally.device_full + tally.freed == 75
@@ -63,12 +64,12 @@ test "a run fails if the manager refuses a worker's own slot" {
 
 test "a run ends with an audit of the device" {
   Shards.view_pooled.answer_next([view(0, "x...", :pooled(:wholly_free))])
-  expect run(device(4, 1), Load { ..light_load, operations: 0 }) fails :miscounted(0)
+  expect run(device(4, 1), Load { ..light_load, operations: 0, batch: 1 }) fails :miscounted(0)
 }
 
 test "a run ends by comparing the device with what the workers hold" {
   Shards.view_cached.answer_next(view(0, "....", :cached(0)))
-  expect run(device(4, 1), Load { ..light_load, operations: 1 }) fails :wrong_holder(0)
+  expect run(device(4, 1), Load { ..light_load, operations: 1, batch: 1 }) fails :wrong_holder(0)
 }
 
 test "each worker's choices depend on the seed and on its own number" {

@@ -1,7 +1,7 @@
 import cli
 import io
 import ./layout { Count, Layout }
-import ./load { Load, Positive }
+import ./load { Load, Positive, fits_share }
 import ./report
 import ./shards { Shards }
 import ./swap { Swap, Worker, most_shards }
@@ -26,6 +26,8 @@ type ShardCount = Int where 1 <= it < most_shards
 // A worker may search every stripe for a wholly free cluster, so having many makes that slow.
 const most_default_stripes = 16
 
+const most_default_batch = 32
+
 // Drives a simulated swap device from many threads, and reports how it coped.
 data Options {
   workers: ShardCount = 4,       // threads, each with a cache of its own
@@ -34,7 +36,7 @@ data Options {
   stripes: ShardCount?,          // locks in the pool (by default one a worker, up to 16)
   operations: Size = 1_000_000,  // allocations and frees for each worker
   fill: Positive = 90,           // percent of the device that the workers try to hold
-  batch: Positive = 32,          // most slots that are allocated, and freed, together
+  batch: Positive?,              // most slots in a batch (by default a worker's share, up to 32)
   seed: Int = 1,                 // seed for the workers' random choices
 }
   where workers + stripe_count(stripes, workers) <= most_shards,
@@ -54,7 +56,32 @@ fn Options.swap(self) -> Swap {
 }
 
 fn Options.load(self) -> Load {
-  Load { operations: @operations, fill: @fill, batch: @batch, seed: @seed }
+  claim never panics
+
+  // A batch that's asked for is refused if it's more than a worker's share, and else used as it is.
+  claim if @batch is some(asked) {
+    if fits_share(@swap(), @fill, asked) { succeeds and result.batch == asked } else { fails }
+  }
+
+  // Otherwise it's the largest that fits, up to 32.
+  claim if @batch is none {
+    succeeds and every size in 1..=Int.max_value() {
+      (size <= result.batch) == (size <= 32 and fits_share(@swap(), @fill, size))
+    }
+  }
+
+  share = load.share(@swap(), @fill)
+  batch = @batch else Int(min(share, most_default_batch))
+  if batch > share {
+    fail cli.invalid("swapsim", "--batch can't be more than {share}, a worker's share of the fill")
+  }
+
+  Load { operations: @operations, fill: @fill, batch, seed: @seed }
+}
+
+fn read_options() -> (Swap, Load) {
+  options = cli.read<Options>("swapsim")
+  (options.swap(), options.load())
 }
 
 fn main() -> u8 {
@@ -62,9 +89,15 @@ fn main() -> u8 {
   claim before io.write_stdout(_) { load.run returned _ }
   claim (result == 1) == (load.run failed _)
 
-  options = cli.read<Options>("swapsim") catch e { return cli.report(e) }
-  swap = options.swap()
-  outcome = load.run(swap, options.load()) catch fault {
+  // The run has the batch that the command line gave, if it gave one.
+  claim before load.run(_, used) {
+    any cli.read<Options>(_, _, _, _, _) returned options {
+      options.batch is none or options.batch == used.batch
+    }
+  }
+
+  (swap, demand) = read_options() catch e { return cli.report(e) }
+  outcome = load.run(swap, demand) catch fault {
     return io.report(1, "swapsim: a rule was broken: {fault}")
   }
 

@@ -117,3 +117,13 @@ test "a batch that's larger than a worker's share is refused" with scenarios {
     expect result.stderr.contains("--batch can't be more than {largest},")
   })
 }
+
+// People compare runs across versions. Each share here is 4.67 slots, so rounding it would show.
+test "a seed keeps giving the same choices" with scenarios {
+  batch = each("", "--batch 4")
+  with_tool(() => {
+    report = run_command("--workers 3 --slots 140 --fill 10 --operations 300 {batch}").stdout
+    expect figure(report, "allocations") == "459"
+    expect figure(report, "second frees, all refused") == "11"
+  })
+}
