@@ -101,7 +101,7 @@ fn main() -> u8 {
     return io.report(1, "swapsim: a rule was broken: {fault}")
   }
 
-  io.write_stdout(report.text(swap, outcome)) catch e {
+  io.write_stdout(report.text(swap, demand, outcome)) catch e {
     return io.report(3, "swapsim: the report is incomplete: {e}")
   }
 

@@ -44,8 +44,8 @@ test "a broken rule is named, with no report, and the exit code is 1" with scena
 test "the run is the one that the options ask for" with scenarios {
   seed = each(-7, 0, 1, 2, Int.max_value())
   swap = Swap { layout: Layout { slots: 200, cluster_size: 8, stripes: 3 }, workers: 1 }
-  outcome = load.run(swap, Load { operations: 300, fill: 70, batch: 5, seed })
-  expected = report.text(swap, outcome)
+  demand = Load { operations: 300, fill: 70, batch: 5, seed }
+  expected = report.text(swap, demand, load.run(swap, demand))
 
   with_tool(() => {
     device = "--slots 200 --cluster-size 8 --stripes 3 --workers 1"
@@ -115,6 +115,26 @@ test "a batch that's larger than a worker's share is refused" with scenarios {
     result = run_command("{arguments} --operations 0")
     expect result.exit_code == 2 and result.stdout == ""
     expect result.stderr.contains("--batch can't be more than {largest},")
+  })
+}
+
+test "the report shows the batch that was given, or else the share up to 32" with scenarios {
+  (arguments, batch) = each(
+    ("", "32"),
+    ("--workers 240 --slots 10000 --fill 10", "4"),
+    ("--workers 240 --slots 10", "1"),
+    ("--workers 1 --slots 31 --fill 100", "31"),
+    ("--workers 1 --slots 33 --fill 100", "32"),
+    ("--workers 8 --slots 4096 --fill 20 --batch 102", "102"),
+    ("--workers 2 --slots 250 --fill 150 --batch 187", "187"),
+    ("--workers 240 --slots 10 --batch 1", "1"),
+    ("--slots 999 --fill {Int.max_value()}", "32"),
+    ("--slots 999 --fill {Int.max_value()} --batch {Int.max_value()}", "9,223,372,036,854,775,807"),
+  )
+
+  with_tool(() => {
+    result = run_command("{arguments} --operations 0")
+    expect result.exit_code == 0 and figure(result.stdout, "most slots in a batch") == batch
   })
 }
 

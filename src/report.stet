@@ -1,16 +1,16 @@
 // The text that the program prints after a run.
 import ./fragmentation { Fragmentation }
-import ./load { Outcome, Tally }
+import ./load { Load, Outcome, Tally }
 import ./snapshot { Totals }
 import ./swap { Swap }
 import ./traffic { Traffic, long_wait }
 
-pub fn text(swap: Swap, outcome: Outcome) -> Text {
+pub fn text(swap: Swap, load: Load, outcome: Outcome) -> Text {
   totals = outcome.snapshot.totals()
   scatter = fragmentation.measure(outcome.snapshot)
   [
     device_section(swap),
-    load_section(outcome.tally, outcome.elapsed),
+    load_section(load, outcome.tally, outcome.elapsed),
     contention_section(outcome.traffic, outcome.tally),
     draws_section(outcome.traffic),
     slots_section(totals, swap.layout.slots),
@@ -27,9 +27,10 @@ fn device_section(swap: Swap) -> Text {
     + row("workers", swap.workers)
 }
 
-fn load_section(tally: Tally, elapsed: Duration) -> Text {
+fn load_section(load: Load, tally: Tally, elapsed: Duration) -> Text {
   operations = tally.allocated + tally.device_full + tally.freed
   "Load\n"
+    + row("most slots in a batch", load.batch)
     + row("allocations", tally.allocated)
     + row("refused, as the device was full", tally.device_full)
     + row("frees", tally.freed)

@@ -3,6 +3,7 @@ import ./snapshot { Snapshot, view }
 
 test "each figure goes in its own row" {
   swap = Swap { layout: Layout { slots: 20, cluster_size: 4, stripes: 2 }, workers: 3 }
+  load = Load { operations: 1500, fill: 200, batch: 13, seed: 1 }
   outcome = Outcome {
     tally: Tally { allocated: 2000, device_full: 8, freed: 1992, refused: 11 },
     traffic: Traffic {
@@ -28,7 +29,7 @@ test "each figure goes in its own row" {
     },
   }
 
-  expect text(swap, outcome) == """
+  expect text(swap, load, outcome) == """
     Device
       slots                                       20
       clusters                                     5
@@ -36,6 +37,7 @@ test "each figure goes in its own row" {
       workers                                      3
 
     Load
+      most slots in a batch                       13
       allocations                              2,000
       refused, as the device was full              8
       frees                                    1,992

@@ -35,8 +35,15 @@ expect "$(figure 'drawn partly used')" -eq 0
 
 # The fill is kept even though each worker's share is only 4 slots.
 run_and_count --workers 240 --slots 10000 --fill 10 --operations 5000
+expect "$(figure 'most slots in a batch')" -eq 4
 expect "$(figure allocated)" -ge 900
 expect "$(figure allocated)" -le 1100
+
+# A batch may be as large as the share, which is never less than 1.
+run_and_count --workers 8 --slots 4096 --fill 20 --batch 102 --operations 1000
+expect "$(figure 'most slots in a batch')" -eq 102
+run_and_count --workers 240 --slots 10 --operations 100
+expect "$(figure 'most slots in a batch')" -eq 1
 
 # There are more workers than clusters, and they want more than there is.
 run_and_count --workers 16 --slots 101 --cluster-size 8 --fill 150 --batch 3 --operations 20000
