@@ -3,7 +3,7 @@ import ./fragmentation { Fragmentation }
 import ./load { Load, Outcome, Tally }
 import ./snapshot { Totals }
 import ./swap { Swap }
-import ./traffic { Traffic, long_wait }
+import ./traffic { Locks, Traffic, long_wait }
 
 pub fn text(swap: Swap, load: Load, outcome: Outcome) -> Text {
   totals = outcome.snapshot.totals()
@@ -40,13 +40,17 @@ fn load_section(load: Load, tally: Tally, elapsed: Duration) -> Text {
 }
 
 fn contention_section(traffic: Traffic, tally: Tally) -> Text {
-  waited_ns = F64(traffic.waited.micros()) * 1000.0
+  shared = traffic.shared_locks
   "Contention\n"
     + share_row("allocations served locally", traffic.local_allocations, tally.allocated)
-    + row("shared locks taken", traffic.shared_locks)
-    + row("shared locks timed", traffic.timed_locks)
-    + share_row("waits of {long_wait.micros()} us or more", traffic.long_waits, traffic.timed_locks)
-    + line("mean wait in ns", ratio(waited_ns, traffic.timed_locks, places: 0))
+    + row("shared locks taken", shared.taken)
+    + row("shared locks timed", shared.timed)
+    + share_row("waits of {long_wait.micros()} us or more", shared.long_waits, shared.timed)
+    + line("mean wait in ns", mean_wait_ns(shared))
+}
+
+fn mean_wait_ns(locks: Locks) -> Text {
+  ratio(F64(locks.waited.micros()) * 1000.0, locks.timed, places: 0)
 }
 
 fn draws_section(traffic: Traffic) -> Text {

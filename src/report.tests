@@ -12,10 +12,7 @@ test "each figure goes in its own row" {
       partial_draws: 40,
       recalls: 7,
       recalled_clusters: 9,
-      shared_locks: 850,
-      timed_locks: 50,
-      long_waits: 2,
-      waited: 6us,
+      shared_locks: Locks { taken: 850, timed: 50, long_waits: 2, waited: 6us },
     },
     elapsed: 2500us,
     snapshot: Snapshot {

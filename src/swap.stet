@@ -116,9 +116,9 @@ fn Worker.total_of_full_stamps(edit self) -> Int? {
 
   var total = 0
   for stripe in 0..@swap.layout.stripes {
-    asked = @traffic.ask_for_lock()
+    asked = @traffic.shared_locks.ask_for_lock()
     stamp = Shards.full_stamp(stripe)
-    @traffic.got_lock(asked)
+    @traffic.shared_locks.got_lock(asked)
     total += try stamp
   }
 
@@ -136,9 +136,9 @@ fn Worker.search(edit self, want: Want, caller: Caller) -> Slot? {
     stripe = (@number + step) % @swap.layout.stripes
     if not @can_draw(stripe, want) { continue }
 
-    asked = @traffic.ask_for_lock()
+    asked = @traffic.shared_locks.ask_for_lock()
     atomic Shards[@cache, stripe] {
-      @traffic.got_lock(asked)
+      @traffic.shared_locks.got_lock(asked)
       if @draw(stripe, want, caller) is some(slot) { return slot }
     }
   }
@@ -149,9 +149,9 @@ fn Worker.search(edit self, want: Want, caller: Caller) -> Slot? {
 // Under pressure most stripes have nothing to lend. This only reads, so searches that find nothing
 // don't hold each other up.
 fn Worker.can_draw(edit self, stripe: Size, want: Want) -> Bool {
-  asked = @traffic.ask_for_lock()
+  asked = @traffic.shared_locks.ask_for_lock()
   can_lend = Shards.can_lend(stripe, want)
-  @traffic.got_lock(asked)
+  @traffic.shared_locks.got_lock(asked)
   can_lend
 }
 
@@ -171,9 +171,9 @@ fn Worker.recall(edit self, caller: Caller) -> Slot? {
   }
 
   @traffic.recalls += 1
-  asked = @traffic.ask_for_lock()
+  asked = @traffic.shared_locks.ask_for_lock()
   atomic Shards {
-    @traffic.got_lock(asked)
+    @traffic.shared_locks.got_lock(asked)
     for other in 0..@swap.workers {
       if @swap.send_home(other) { @traffic.recalled_clusters += 1 }
     }
@@ -210,9 +210,9 @@ fn Worker.draw(edit self, stripe: Size, want: Want, caller: Caller) -> Slot? {
 // Gives the cached cluster back to the pool, and says which it was.
 pub fn Worker.give_back(edit self) -> ignorable Loan? {
   loan = try Shards.loan(@cache)
-  asked = @traffic.ask_for_lock()
+  asked = @traffic.shared_locks.ask_for_lock()
   atomic Shards[@cache, @swap.layout.home_of(loan.first).stripe] {
-    @traffic.got_lock(asked)
+    @traffic.shared_locks.got_lock(asked)
 
     // Another thread may have emptied the cache before the locks were taken.
     if Shards.loan(@cache) != loan { return none }
@@ -261,23 +261,23 @@ pub fn Worker.free(edit self, caller: Caller, slot: Int) -> Freeing {
 
 fn Worker.free_pooled(edit self, caller: Caller, slot: Slot) -> Lookup {
   home = @swap.layout.home_of(slot)
-  asked = @traffic.ask_for_lock()
+  asked = @traffic.shared_locks.ask_for_lock()
   if asked is none {
     return Shards.free_pooled(home.stripe, home.index, caller, slot)
   }
 
   // The block is only there to time the lock. It would double the cost of every other free.
   atomic Shards[home.stripe] {
-    @traffic.got_lock(asked)
+    @traffic.shared_locks.got_lock(asked)
     Shards.free_pooled(home.stripe, home.index, caller, slot)
   }
 }
 
 fn Worker.free_lent(edit self, borrower: Size, caller: Caller, slot: Slot) -> Freeing? {
   cache = @swap.cache_key(borrower)
-  asked = @traffic.ask_for_lock()
+  asked = @traffic.shared_locks.ask_for_lock()
   atomic Shards[cache] {
-    @traffic.got_lock(asked)
+    @traffic.shared_locks.got_lock(asked)
     Shards.free_cached(cache, caller, slot)
   }
 }

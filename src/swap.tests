@@ -2,6 +2,7 @@ import concurrency_check { Timing }
 import cores
 import ./model { Answer, Model, Request, perform }
 import ./snapshot { Totals, view }
+import ./traffic { Locks }
 
 const ann = Caller(1)
 const bo = Caller(2)
@@ -148,11 +149,12 @@ test "a worker counts its draws, its recalls and its shared locks"
   var worker = small.worker(0)
   for _ in 0..4 { _ = worker.allocate(ann) }
   expect worker.free(ann, 3) == :freed and worker.allocate(ann) == 3
-  expect worker.traffic == Traffic { local_allocations: 4, whole_draws: 1, shared_locks: 2 }
+  expect worker.traffic
+    == Traffic { local_allocations: 4, whole_draws: 1, shared_locks: Locks { taken: 2 } }
 
   // This takes the stripe's lock, and then that of worker 1's cache.
   expect worker.free(bo, 4) == :held_by_another
-  expect worker.traffic.shared_locks == 4
+  expect worker.traffic.shared_locks.taken == 4
 
   // One give-back, a look and a draw, and then a give-back, a search of two stripes, a look at
   // whether each is full, and a recall.
@@ -163,7 +165,7 @@ test "a worker counts its draws, its recalls and its shared locks"
     partial_draws: 1,
     recalls: 1,
     recalled_clusters: 1,
-    shared_locks: 13,
+    shared_locks: Locks { taken: 13 },
   }
 }
 
@@ -178,7 +180,7 @@ test "one shared lock in 17 is timed, whichever step takes it" with Shards = sma
   for _ in 0..12 { _ = worker.allocate(ann) }
 
   expect worker.traffic.recalls > 0
-  expect worker.traffic.timed_locks == worker.traffic.shared_locks / 17
+  expect worker.traffic.shared_locks.timed == worker.traffic.shared_locks.taken / 17
 }
 
 type Few = Int where 1 <= it <= 3

@@ -13,26 +13,7 @@ pub data Traffic {
   partial_draws: Int = 0,
   recalls: Int = 0,
   recalled_clusters: Int = 0,
-  shared_locks: Int = 0,  // An `atomic` block's locks count as one.
-  timed_locks: Int = 0,
-  long_waits: Int = 0,    // among the timed locks
-  waited: Duration = 0s,  // for the timed locks
-}
-
-// Call this just before taking a shared lock, and pass the result to `got_lock` once it's held.
-pub fn Traffic.ask_for_lock(edit self) -> MonotonicTime? {
-  @shared_locks += 1
-  if @shared_locks % timed_one_in == 0 { Clock.monotonic() } else { none }
-}
-
-pub fn Traffic.got_lock(edit self, asked: MonotonicTime?) {
-  if asked is some(start) { @count_wait(Clock.monotonic() - start) }
-}
-
-fn Traffic.count_wait(edit self, wait: Duration) {
-  @timed_locks += 1
-  @waited += wait
-  if wait >= long_wait { @long_waits += 1 }
+  shared_locks: Locks = Locks {},
 }
 
 pub fn Traffic.add(edit self, other: Traffic) {
@@ -41,8 +22,36 @@ pub fn Traffic.add(edit self, other: Traffic) {
   @partial_draws += other.partial_draws
   @recalls += other.recalls
   @recalled_clusters += other.recalled_clusters
-  @shared_locks += other.shared_locks
-  @timed_locks += other.timed_locks
+  @shared_locks.add(other.shared_locks)
+}
+
+// How often one kind of lock was taken, and the waits for a sample of those times.
+pub data Locks {
+  taken: Int = 0,  // An `atomic` block's locks count as one.
+  timed: Int = 0,
+  long_waits: Int = 0,    // among the timed locks
+  waited: Duration = 0s,  // for the timed locks
+}
+
+// Call this just before taking a lock, and pass the result to `got_lock` once it's held.
+pub fn Locks.ask_for_lock(edit self) -> MonotonicTime? {
+  @taken += 1
+  if @taken % timed_one_in == 0 { Clock.monotonic() } else { none }
+}
+
+pub fn Locks.got_lock(edit self, asked: MonotonicTime?) {
+  if asked is some(start) { @count_wait(Clock.monotonic() - start) }
+}
+
+fn Locks.count_wait(edit self, wait: Duration) {
+  @timed += 1
+  @waited += wait
+  if wait >= long_wait { @long_waits += 1 }
+}
+
+fn Locks.add(edit self, other: Locks) {
+  @taken += other.taken
+  @timed += other.timed
   @long_waits += other.long_waits
   @waited += other.waited
 }
