@@ -28,6 +28,18 @@ test "with no operations, the device stays wholly free" with scenarios {
     expect figure(result.stdout, "stripes") == "5"
     expect figure(result.stdout, "wholly free clusters") == "3"
     expect figure(result.stdout, "mean wait in ns") == "-"
+    expect figure(result.stdout, "own cache locks timed") == "0"
+    expect figure(result.stdout, "mean own wait in ns") == "-"
+  })
+}
+
+test "a worker's own cache locks are timed in rows of their own" with scenarios {
+  with_tool(() => {
+    // After drawing the only cluster, the worker never leaves its cache.
+    report = run_command("--workers 1 --slots 999 --cluster-size 999 --operations 350").stdout
+    expect figure(report, "own cache locks timed") == "3"
+    expect figure(report, "shared locks taken") == "2"
+    expect figure(report, "shared locks timed") == "0"
   })
 }
 

@@ -56,6 +56,15 @@ expect "$(figure 'recalls under pressure')" -lt $(($(figure 'refused, as the dev
 # So does one that keeps freeing slots, and racing to draw them again.
 run_and_count --workers 240 --slots 1000 --cluster-size 8 --fill 300 --operations 2000
 
+# On several cores, workers wait for a lock that they all use, and the report shows it. With one
+# cluster, that's the lock of whichever cache has it.
+if [ "$(nproc)" -gt 1 ]; then
+  run_and_count --stripes 1 --cluster-size 1 --operations 200000
+  expect "$(figure 'waits of 2 us or more')" -gt 0
+  run_and_count --cluster-size 262144 --operations 200000
+  expect "$(figure 'own waits of 2 us or more')" -gt 0
+fi
+
 # The most workers, the smallest device, and a large one.
 run_and_count --workers 240 --operations 5000 --fill 100
 run_and_count --workers 255 --stripes 1 --operations 5000 --fill 100
