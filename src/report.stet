@@ -49,7 +49,7 @@ fn contention_section(traffic: Traffic, tally: Tally) -> Text {
     + line("mean wait in ns", mean_wait_ns(shared))
 }
 
-fn mean_wait_ns(locks: Locks) -> Text {
+fn mean_wait_ns<n>(locks: Locks<n>) -> Text {
   ratio(F64(locks.waited.micros()) * 1000.0, locks.timed, places: 0)
 }
 

@@ -1,6 +1,6 @@
 import concurrency_check { Timing }
 import cores
-import ./model { Answer, Model, Request, perform }
+import ./model { Answer, Model, Request, caller_of, perform }
 import ./snapshot { Totals, view }
 import ./traffic { Locks }
 
@@ -206,6 +206,49 @@ test "the manager agrees with a plain list of holders" (
       expect after.find_fault(slots) is none
       if answer is :freeing(freeing) and freeing is not :freed { expect after == before }
     }
+  }
+}
+
+test "each lock that a worker takes is counted, as its own or as shared" (
+  slots: SlotCount,
+  cluster_size: Few,
+  stripes: Few,
+  steps: List<(WorkerNumber, Request)>,
+) {
+  swap = Swap { layout: Layout { slots, cluster_size, stripes }, workers: 3 }
+  var workers = List.filled_by(3, number => swap.worker(number)), own_frees = 0
+  with Shards = swap.new_shards() {
+    for (number, request) in steps {
+      edit worker = workers[number]
+      earlier = Shards.free_cached.calls.size
+      match request {
+        :allocate(process) => _ = worker.allocate(caller_of(process))
+        :free(process, slot) => _ = worker.free(caller_of(process), slot)
+        :give_back => _ = worker.give_back()
+        :inspect => {}
+      }
+
+      own_frees += Shards.free_cached.calls[earlier..].count(call => call.args._key == worker.cache)
+    }
+
+    var total = Traffic {}
+    for worker in workers { total.add(worker.traffic) }
+
+    // A call of any of these takes a lock, or is the first in a block. The other operations are
+    // only used in a block that draws a cluster or makes a recall.
+    locks = Shards.allocate_cached.calls.size
+      + Shards.free_cached.calls.size
+      + Shards.loan.calls.size
+      + Shards.free_pooled.calls.size
+      + Shards.full_stamp.calls.size
+      + Shards.can_lend.calls.size
+    draws = Shards.can_lend.calls.count(call => call.result == true)
+    expect total.own_locks.taken + total.shared_locks.taken == locks + draws + total.recalls
+
+    // A give-back looks at the cache by itself, and again under two locks if it has a cluster.
+    second_looks = Shards.loan.calls.count(call => call.result is some(some(_))) / 2
+    expect total.own_locks.taken
+      == Shards.allocate_cached.calls.size + own_frees + Shards.loan.calls.size - second_looks
   }
 }
 

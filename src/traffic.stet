@@ -1,8 +1,10 @@
-// Counts of how often a worker went beyond its own cache, and how long the locks there took.
+// Counts of how often a worker went beyond its own cache, and how long it waited for locks.
 
-// Reading the clock costs more than a free lock does, so only some locks are timed. The number is
-// prime so that it doesn't fall in step with a search of the stripes.
-const timed_one_in = 17
+// Reading the clock costs more than a free lock does, so only some locks are timed, and fewest on
+// the path that every operation takes. The numbers are prime so that they don't fall in step with a
+// search of the stripes, or with a cluster's size.
+pub const shared_one_in = 17
+pub const own_one_in = 101
 
 // The clock counts microseconds, so it may tick once even while a free lock is taken.
 pub const long_wait = 2us
@@ -13,7 +15,8 @@ pub data Traffic {
   partial_draws: Int = 0,
   recalls: Int = 0,
   recalled_clusters: Int = 0,
-  shared_locks: Locks = Locks {},
+  shared_locks: Locks<shared_one_in> = Locks {},
+  own_locks: Locks<own_one_in> = Locks {},  // of just the worker's own cache
 }
 
 pub fn Traffic.add(edit self, other: Traffic) {
@@ -23,10 +26,11 @@ pub fn Traffic.add(edit self, other: Traffic) {
   @recalls += other.recalls
   @recalled_clusters += other.recalled_clusters
   @shared_locks.add(other.shared_locks)
+  @own_locks.add(other.own_locks)
 }
 
 // How often one kind of lock was taken, and the waits for a sample of those times.
-pub data Locks {
+pub data Locks<timed_one_in> {
   taken: Int = 0,  // An `atomic` block's locks count as one.
   timed: Int = 0,
   long_waits: Int = 0,    // among the timed locks
@@ -49,7 +53,7 @@ fn Locks.count_wait(edit self, wait: Duration) {
   if wait >= long_wait { @long_waits += 1 }
 }
 
-fn Locks.add(edit self, other: Locks) {
+fn Locks.add(edit self, other: Locks<timed_one_in>) {
   @taken += other.taken
   @timed += other.timed
   @long_waits += other.long_waits
