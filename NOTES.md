@@ -1,10 +1,7 @@
 # Notes
 
 ## Open questions about the spec
-- **Should waits for a worker's own cache count as contention?** They don't, so that the local path
-  never reads the clock. But other workers' frees and recalls take that lock too. On a device of one
-  cluster (`--cluster-size 262144`), the report misses about half of the long waits, and at the
-  defaults a tenth. The alternative is to time those locks as well, in rows of their own.
+None.
 
 ## Rules that must always hold
 1. No slot is ever held by two owners at once, where an owner is a caller or a thread's cache.
@@ -38,5 +35,8 @@
   It leans toward whichever brings it nearer to its share, which isn't rounded for this.
 - An allocation that finds the device full counts as an operation, and ends its batch. After one
   freed batch in 16, a worker frees a slot a second time, which doesn't count as one.
+- An allocation that its cache can't serve takes that cache's lock a second time, to see which
+  cluster to give back, and that's an own cache lock too.
+- Each worker samples its own locks and its shared ones separately, so a short run may time none.
 - With one worker, the seed decides everything but the timings. With more, runs differ.
 - A ratio with nothing to divide by is shown as `-`.

@@ -34,7 +34,8 @@ tenth of the default's speed, and 240 workers on a tiny device at a few hundredt
 - **Contention.** A shared lock is a stripe's or another worker's, and locks that are taken
   together count as one. One in 17 is timed, from asking for it to holding it, which includes some
   tens of nanoseconds even if it's free. Looking at whether a stripe is full or can lend counts as a
-  lock too. A worker's waits for just its own cache aren't measured.
+  lock too. An *own cache lock* is a worker's taking just its own cache's lock, to allocate or to
+  free. It may have to wait for other workers' frees and recalls. One in 101 of those is timed.
 - **Slots.** An unallocated slot is *cached* if its cluster is in a worker's cache, and *free* if
   it's in the pool.
 - **Fragmentation.** A free slot is *scattered* if its cluster is partly used. A *run* is a stretch

@@ -41,12 +41,16 @@ fn load_section(load: Load, tally: Tally, elapsed: Duration) -> Text {
 
 fn contention_section(traffic: Traffic, tally: Tally) -> Text {
   shared = traffic.shared_locks
+  own = traffic.own_locks
   "Contention\n"
     + share_row("allocations served locally", traffic.local_allocations, tally.allocated)
     + row("shared locks taken", shared.taken)
     + row("shared locks timed", shared.timed)
     + share_row("waits of {long_wait.micros()} us or more", shared.long_waits, shared.timed)
     + line("mean wait in ns", mean_wait_ns(shared))
+    + row("own cache locks timed", own.timed)
+    + share_row("own waits of {long_wait.micros()} us or more", own.long_waits, own.timed)
+    + line("mean own wait in ns", mean_wait_ns(own))
 }
 
 fn mean_wait_ns<n>(locks: Locks<n>) -> Text {

@@ -13,6 +13,7 @@ test "each figure goes in its own row" {
       recalls: 7,
       recalled_clusters: 9,
       shared_locks: Locks { taken: 850, timed: 50, long_waits: 2, waited: 6us },
+      own_locks: Locks { taken: 4040, timed: 40, long_waits: 3, waited: 14us },
     },
     elapsed: 2500us,
     snapshot: Snapshot {
@@ -48,6 +49,9 @@ test "each figure goes in its own row" {
       shared locks timed                          50
       waits of 2 us or more                        2     4.0%
       mean wait in ns                            120
+      own cache locks timed                       40
+      own waits of 2 us or more                    3     7.5%
+      mean own wait in ns                        350
 
     Clusters moved
       drawn wholly free                           60

@@ -74,9 +74,21 @@ pub fn Worker.allocate(edit self, caller: Caller) -> Slot? {
   claim before Worker.refill { Shards.allocate_cached returned none }
   claim never uses Shards except [Shards.allocate_cached, Worker.refill]
 
-  slot = Shards.allocate_cached(@cache, caller) else return @refill(caller)
+  slot = @allocate_own(caller) else return @refill(caller)
   @traffic.local_allocations += 1
   slot
+}
+
+// The block is only there to time the lock, as are those in `free_own` and `free_pooled`. It would
+// double the cost of every other call.
+fn Worker.allocate_own(edit self, caller: Caller) -> Slot? {
+  asked = @traffic.own_locks.ask_for_lock()
+  if asked is none { return Shards.allocate_cached(@cache, caller) }
+
+  atomic Shards[@cache] {
+    @traffic.own_locks.got_lock(asked)
+    Shards.allocate_cached(@cache, caller)
+  }
 }
 
 // Replaces the used-up cluster with the best one in the pool, and allocates from that.
@@ -209,7 +221,7 @@ fn Worker.draw(edit self, stripe: Size, want: Want, caller: Caller) -> Slot? {
 
 // Gives the cached cluster back to the pool, and says which it was.
 pub fn Worker.give_back(edit self) -> ignorable Loan? {
-  loan = try Shards.loan(@cache)
+  loan = try @own_loan()
   asked = @traffic.shared_locks.ask_for_lock()
   atomic Shards[@cache, @swap.layout.home_of(loan.first).stripe] {
     @traffic.shared_locks.got_lock(asked)
@@ -219,6 +231,13 @@ pub fn Worker.give_back(edit self) -> ignorable Loan? {
     @swap.send_home(@number)
   }
 
+  loan
+}
+
+fn Worker.own_loan(edit self) -> Loan? {
+  asked = @traffic.own_locks.ask_for_lock()
+  loan = Shards.loan(@cache)
+  @traffic.own_locks.got_lock(asked)
   loan
 }
 
@@ -248,7 +267,7 @@ pub fn Worker.free(edit self, caller: Caller, slot: Int) -> Freeing {
   }
 
   if not @swap.layout.has(slot) { return :not_allocated }
-  if Shards.free_cached(@cache, caller, slot) is some(freeing) { return freeing }
+  if @free_own(caller, slot) is some(freeing) { return freeing }
 
   // If the cluster leaves a cache before this gets there, its stripe knows where it went.
   loop {
@@ -259,6 +278,16 @@ pub fn Worker.free(edit self, caller: Caller, slot: Int) -> Freeing {
   }
 }
 
+fn Worker.free_own(edit self, caller: Caller, slot: Slot) -> Freeing? {
+  asked = @traffic.own_locks.ask_for_lock()
+  if asked is none { return Shards.free_cached(@cache, caller, slot) }
+
+  atomic Shards[@cache] {
+    @traffic.own_locks.got_lock(asked)
+    Shards.free_cached(@cache, caller, slot)
+  }
+}
+
 fn Worker.free_pooled(edit self, caller: Caller, slot: Slot) -> Lookup {
   home = @swap.layout.home_of(slot)
   asked = @traffic.shared_locks.ask_for_lock()
@@ -266,7 +295,6 @@ fn Worker.free_pooled(edit self, caller: Caller, slot: Slot) -> Lookup {
     return Shards.free_pooled(home.stripe, home.index, caller, slot)
   }
 
-  // The block is only there to time the lock. It would double the cost of every other free.
   atomic Shards[home.stripe] {
     @traffic.shared_locks.got_lock(asked)
     Shards.free_pooled(home.stripe, home.index, caller, slot)

@@ -149,8 +149,12 @@ test "a worker counts its draws, its recalls and its shared locks"
   var worker = small.worker(0)
   for _ in 0..4 { _ = worker.allocate(ann) }
   expect worker.free(ann, 3) == :freed and worker.allocate(ann) == 3
-  expect worker.traffic
-    == Traffic { local_allocations: 4, whole_draws: 1, shared_locks: Locks { taken: 2 } }
+  expect worker.traffic == Traffic {
+    local_allocations: 4,
+    whole_draws: 1,
+    shared_locks: Locks { taken: 2 },
+    own_locks: Locks { taken: 7 },
+  }
 
   // This takes the stripe's lock, and then that of worker 1's cache.
   expect worker.free(bo, 4) == :held_by_another
@@ -166,6 +170,7 @@ test "a worker counts its draws, its recalls and its shared locks"
     recalls: 1,
     recalled_clusters: 1,
     shared_locks: Locks { taken: 13 },
+    own_locks: Locks { taken: 15 },
   }
 }
 
@@ -181,6 +186,17 @@ test "one shared lock in 17 is timed, whichever step takes it" with Shards = sma
 
   expect worker.traffic.recalls > 0
   expect worker.traffic.shared_locks.timed == worker.traffic.shared_locks.taken / 17
+}
+
+test "one own lock in 101 is timed, whichever step takes it" with Shards = small.new_shards() {
+  var worker = small.worker(0)
+  for _ in 0..each(97..=101) { worker.give_back() }
+
+  // An allocation looks in the empty cache twice, and then the free finds the new cluster there.
+  expect worker.allocate(ann) == 0 and worker.free(ann, 0) == :freed
+  own = worker.traffic.own_locks
+  expect own.timed == own.taken / 101
+  expect worker.traffic.shared_locks == Locks { taken: 2 }
 }
 
 type Few = Int where 1 <= it <= 3

@@ -5,6 +5,7 @@ import /src/cluster { Caller }
 import /src/layout { Count, Layout }
 import /src/shards { Shards }
 import /src/swap { Swap, most_shards }
+import /src/traffic { own_one_in }
 
 const ann = Caller(1)
 
@@ -87,11 +88,14 @@ fn are_draws_private() -> Bool {
   }
 }
 
-// The first call draws a cluster, and later ones find it in the cache.
+// The first call draws a cluster, and later ones find it in the cache. A lock that's timed is taken
+// in another way, so this goes on until an allocation's and a free's have been.
 fn allocate_and_free(swap: Swap, number: Size) {
   var worker = swap.worker(number)
-  slot = worker.allocate(ann) else panic("there's a cluster for each worker")
-  _ = worker.free(ann, slot)
+  for _ in 0..own_one_in {
+    slot = worker.allocate(ann) else panic("there's a cluster for each worker")
+    _ = worker.free(ann, slot)
+  }
 }
 
 fn main() -> u8 {
