@@ -15,6 +15,7 @@ None.
    cache's.
 8. No batch is larger than a worker's share, and a `--batch` that's given is used or refused, never
    changed.
+9. A timed wait includes all the time that another thread kept the worker from that lock.
 
 ## Other rules
 - A free names its caller, so that a second free can't take a slot from whoever has got it since.

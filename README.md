@@ -93,14 +93,14 @@ the one that gives a cluster back is proved never to panic.
   checked at every step.
 - That a worker can use its cache while any other lock is held, and needs only one stripe's lock
   more to change clusters there (test/locks.stet, on real threads).
+- That a timed wait lasts until the lock is held. At each place where one is timed, another real
+  thread holds the locks just as the worker asks (test/locks.stet).
 - That the pieces about a refusal fit together, so that "full" is only said of a device that was
   full at one moment.
 - Which cluster is drawn, when clusters are recalled, and gathering a snapshot from the shards.
 - That 240 real threads on a full device finish in time (test/run.sh).
 - The load generator, its use of the seed, the report's other figures, and that each figure is in
   the right row. Memory is measured by hand.
-
-Nothing checks that a lock's timing ends after the lock is held, and not before.
 
 **Checked on every run:** each of a worker's frees is accepted, and each second free is refused. At
 the end, every slot is in exactly one place, each cluster is counted as what it is, and the device

@@ -1,13 +1,15 @@
 // Tries the locks on real threads, since neither a proof nor a simulation can see which of them a
-// call waits for. It exits with 1 if a worker is held up by a lock that it shouldn't need.
+// call waits for. It exits with 1 if a worker is held up by a lock that it shouldn't need, or if a
+// timed wait leaves out some of the time that it was held up.
 import cores
 import /src/cluster { Caller }
 import /src/layout { Count, Layout }
 import /src/shards { Shards }
-import /src/swap { Swap, most_shards }
-import /src/traffic { own_one_in }
+import /src/swap { Swap, Worker, most_shards }
+import /src/traffic { own_one_in, shared_one_in }
 
 const ann = Caller(1)
+const bo = Caller(2)
 
 // When a thread began something, and when it had finished.
 data Period { start: MonotonicTime, end: MonotonicTime }
@@ -98,6 +100,103 @@ fn allocate_and_free(swap: Swap, number: Size) {
   }
 }
 
+const two_slots = Swap { layout: Layout { slots: 2, cluster_size: 1, stripes: 1 }, workers: 2 }
+
+// Puts slot 0 in worker 1's cache, and returns worker 0.
+fn start_tour() -> Worker {
+  var other = two_slots.worker(1)
+  _ = other.allocate(bo)
+  two_slots.worker(0)
+}
+
+// Takes a lock at every place where src/swap.stet times one. A new place has to be added here.
+fn tour(edit worker: Worker) {
+  _ = worker.free(ann, 0)   // This follows the cluster to the other cache.
+  _ = worker.allocate(ann)  // This draws slot 1's cluster.
+  _ = worker.allocate(ann)  // This gives it back, asks if the device is full, and makes a recall.
+}
+
+type Kind = own | shared
+
+// Returns a worker that's going to time the tour's `nth` lock of this kind, and no other. It gets
+// there by calls that change nothing, and that each take one lock of that kind.
+fn ready_to_time(kind: Kind, nth: Int) -> Worker {
+  var worker = start_tour()
+  match kind {
+    :own => for _ in nth..own_one_in { worker.give_back() }
+    :shared => for _ in nth..shared_one_in { _ = worker.free(ann, 1) }
+  }
+
+  worker
+}
+
+fn locks_in_tour(kind: Kind) -> Int {
+  with Shards = two_slots.new_shards() {
+    var worker = start_tour()
+    tour(edit worker)
+    match kind {
+      :own => worker.traffic.own_locks.taken
+      :shared => worker.traffic.shared_locks.taken
+    }
+  }
+}
+
+// A worker first reads the clock as it asks for the lock that it times. This keeps it there until
+// `resume`, so that another thread can take that lock after the worker has had the earlier ones.
+type PausingClock { resume: MonotonicTime, asked: MonotonicTime? = none }
+
+PausingClock is Clock {
+  forward now, monotonic_micros
+
+  fn monotonic(edit self) -> MonotonicTime {
+    spin_until(@resume)
+    time = Clock.monotonic()
+    if @asked is none { @asked = time }
+    time
+  }
+}
+
+// Returns the wait that the worker recorded for the tour's `nth` lock of this kind.
+fn timed_wait(kind: Kind, nth: Int, resume: MonotonicTime) -> Period {
+  var worker = ready_to_time(kind, nth), clock = PausingClock { resume }
+  with Clock = edit clock { tour(edit worker) }
+
+  asked = clock.asked else panic("a lock was timed")
+  waited = match kind {
+    :own => worker.traffic.own_locks.waited
+    :shared => worker.traffic.shared_locks.waited
+  }
+
+  Period { start: asked, end: asked + waited }
+}
+
+// Whether a wait that begins while another thread holds every lock lasts until that thread lets go.
+// A try only counts if the wait did begin then, so a busy machine can't make one look too short.
+fn is_wait_whole(kind: Kind, nth: Int) -> Bool {
+  for doublings in 0..11 {
+    pause = 1ms * (1 << doublings)
+    with Shards = two_slots.new_shards(), Seen = Periods {} {
+      start = Clock.monotonic()
+      cores.each(2, thread => {
+        period = if thread == 0 {
+          spin_until(start + pause)
+          atomic Shards { timed(() => spin_until(start + pause * 4)) }
+        } else {
+          timed_wait(kind, nth, resume: start + pause * 2)
+        }
+
+        Seen.put(thread, period)
+      })
+
+      held = Seen.of(0)
+      wait = Seen.of(1)
+      if held.start < wait.start < held.end { return wait.end >= held.end }
+    }
+  }
+
+  false
+}
+
 fn main() -> u8 {
   for stripes in [1, 16, most_shards / 2, most_shards - 1] {
     if not are_caches_private(stripes) {
@@ -109,6 +208,15 @@ fn main() -> u8 {
   if not are_draws_private() {
     Log.line("a worker needed more than its cache and its stripe to change clusters")
     return 1
+  }
+
+  for kind in Kind.all {
+    for nth in 1..=locks_in_tour(kind) {
+      if not is_wait_whole(kind, nth) {
+        Log.line("the timing of the tour's {kind} lock {nth} missed some of the wait")
+        return 1
+      }
+    }
   }
 
   0
