@@ -49,8 +49,10 @@ expect "$(figure 'most slots in a batch')" -eq 1
 run_and_count --workers 16 --slots 101 --cluster-size 8 --fill 150 --batch 3 --operations 20000
 expect "$(figure 'refused, as the device was full')" -gt 0
 
-# A crowd on a full device keeps going, and seldom takes every lock to be refused.
+# A crowd on a full device keeps going, and seldom takes every lock to be refused. The device is
+# only sure to fill up if each worker's share is a whole slot, since less is freed again at once.
 run_and_count --workers 240 --slots 10 --operations 3000
+run_and_count --workers 240 --slots 10 --operations 3000 --fill 2400
 expect "$(figure 'recalls under pressure')" -lt $(($(figure 'refused, as the device was full') / 4))
 
 # So does one that keeps freeing slots, and racing to draw them again.
@@ -61,7 +63,7 @@ run_and_count --workers 240 --slots 1000 --cluster-size 8 --fill 300 --operation
 if [ "$(nproc)" -gt 1 ]; then
   run_and_count --stripes 1 --cluster-size 1 --operations 200000
   expect "$(figure 'waits of 2 us or more')" -gt 0
-  run_and_count --cluster-size 262144 --operations 200000
+  run_and_count --cluster-size 262144
   expect "$(figure 'own waits of 2 us or more')" -gt 0
 fi
 
