@@ -80,6 +80,8 @@ Each step is proved from any state that the others can leave, so these hold in a
   is. Its allocated, cached and free totals each count their own kind of slot, and add up.
 - In an audited snapshot, the count of wholly free clusters is just the pool's that nobody holds any
   of, and the scattered slots are all the other free ones.
+- No worker allocates more slots in a batch than its share. A `--batch` is used unchanged if it fits
+  the share, and refused if it doesn't. The default is the largest that fits, up to 32.
 - A report is only written after a snapshot has passed the audit, and a failed run exits with 1.
 
 **Where the proofs stop.** They can't see locks, so they run the manager's code on a copy of the
@@ -93,14 +95,16 @@ the one that gives a cluster back is proved never to panic.
   checked at every step.
 - That a worker can use its cache while any other lock is held, and needs only one stripe's lock
   more to change clusters there (test/locks.stet, on real threads).
+- That each lock a worker takes is counted as its own or as shared, and how many of each are timed.
 - That a timed wait lasts until the lock is held. At each place where one is timed, another real
   thread holds the locks just as the worker asks (test/locks.stet).
 - That the pieces about a refusal fit together, so that "full" is only said of a device that was
   full at one moment.
 - Which cluster is drawn, when clusters are recalled, and gathering a snapshot from the shards.
 - That 240 real threads on a full device finish in time (test/run.sh).
-- The load generator, its use of the seed, the report's other figures, and that each figure is in
-  the right row. Memory is measured by hand.
+- That the device ends near the fill, the rest of the load generator, its use of the seed, the
+  report's other figures, and that each figure is in the right row. Memory and the cost of timing
+  are measured by hand.
 
 **Checked on every run:** each of a worker's frees is accepted, and each second free is refused. At
 the end, every slot is in exactly one place, each cluster is counted as what it is, and the device
