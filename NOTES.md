@@ -16,6 +16,13 @@ None.
 8. No batch is larger than a worker's share, and a `--batch` that's given is used or refused, never
    changed.
 9. A timed wait includes all the time that another thread kept the worker from that lock.
+10. A huge page gets every slot of one full-sized cluster, or nothing changes, even among racing
+    threads.
+11. A huge page is never told "no whole cluster" while a full-sized cluster has no slot allocated,
+    even in another worker's cache.
+12. The same trace and options always print the same bytes.
+13. A replay's memory follows the device and the pages that are out, not the trace's length, and an
+    event doesn't get slower with other processes' pages.
 
 ## Other rules
 - A free names its caller, so that a second free can't take a slot from whoever has got it since.
@@ -39,5 +46,19 @@ None.
 - An allocation that its cache can't serve takes that cache's lock a second time, to see which
   cluster to give back, and that's an own cache lock too.
 - Each worker samples its own locks and its shared ones separately, so a short run may time none.
-- With one worker, the seed decides everything but the timings. With more, runs differ.
+- In a random load with one worker, the seed decides everything but the timings. With more, runs
+  differ.
 - A ratio with nothing to divide by is shown as `-`.
+- If the cluster that a worker would draw next is the short one, a huge page takes the one that it
+  would draw after that, and the short one keeps its turn.
+- A huge page counts one shared lock for each stripe that it tries, and one more if it goes on to
+  the caches, which takes every lock. Its slots are freed one at a time, each with its own locks.
+- A cluster hands out the slot that was freed last, so one that held a huge page is reused from its
+  highest slot down.
+- A huge page and an ordinary one share their process's names, which are compared byte by byte and
+  needn't be UTF-8.
+- A trace's numbers are decimal digits with no sign, and may have leading zeros. A comment can't
+  follow an event on its line. Lines may end with CR LF, and a byte-order mark is skipped.
+- A page that's refused isn't out, and `freed 0` isn't a refusal.
+- Answers are written before the program waits for more of the trace, and so before the audit. If
+  they can't be written, it stops and exits with 3. A trace that stops at a bad line isn't audited.
