@@ -1,5 +1,5 @@
 // A cluster, which records who holds each of its slots.
-import ./layout { Slot, Span }
+import ./layout { Count, Slot, Span }
 
 // Whoever a slot is allocated to, such as a process of the simulated machine.
 pub type Caller = distinct u32
@@ -46,6 +46,11 @@ pub fn Cluster.usage(self) -> Usage {
   }
 }
 
+// Whether a huge page of `size` slots could have this cluster. The device's last may be too short.
+pub fn Cluster.suits_huge(self, size: Count) -> Bool {
+  @holders.size == size and @usage() is :wholly_free
+}
+
 pub fn Cluster.allocate(edit self, caller: Caller) -> Slot? {
   claim @first == old @first
   claim (result is none) == every holder in old @holders { holder is not none }
@@ -61,6 +66,13 @@ pub fn Cluster.allocate(edit self, caller: Caller) -> Slot? {
   offset = try @vacant.pop()
   @holders[offset] = caller
   @first + offset
+}
+
+pub fn Cluster.allocate_all(edit self, caller: Caller) {
+  require @usage() is :wholly_free
+
+  @holders.fill(caller)
+  @vacant.clear()
 }
 
 // Whether a free that was answered with `freeing` should have changed `before` into `after`.

@@ -29,3 +29,15 @@ test "a second free can't take a slot from its next holder" {
   expect cluster.free(ann, 0) == :held_by_another
   expect cluster.allocate(ann) is none
 }
+
+test "only a full-sized cluster that nobody holds any of suits a huge page" {
+  var cluster = Cluster.new(Span { first: 8, size: 2 })
+  expect cluster.suits_huge(2) and not cluster.suits_huge(3)
+  expect cluster.allocate(ann) == 8
+  expect not cluster.suits_huge(2)
+  expect cluster.free(ann, 8) == :freed
+
+  cluster.allocate_all(bo)
+  expect cluster.holders == [bo, bo] and cluster.usage() == :full
+  expect cluster.allocate(ann) is none
+}

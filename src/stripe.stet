@@ -1,7 +1,7 @@
 // One stripe of the shared pool. It keeps its clusters while no cache has them, and knows which
 // cache has each of the others.
 import ./cluster { Caller, Cluster, Freeing, Usage, follows_free }
-import ./layout { Slot, Span }
+import ./layout { Count, Slot, Span }
 import ./snapshot { ClusterView, Place, usage_of }
 
 pub type Entry = pooled(Cluster) | lent(worker: Size)
@@ -140,6 +140,25 @@ pub fn Stripe.take_back(edit self, index: Size, take cluster: Cluster) {
   relist(edit @wholly_free, edit @partly_used, index, cluster.usage())
   @lent -= 1
   @entries[index] = :pooled(cluster)
+}
+
+// Allocates all of the wholly free cluster of this size that would be lent first. It stays here.
+pub fn Stripe.allocate_huge(edit self, size: Count, caller: Caller) -> Span? {
+  index = try @find_huge(size)
+  :pooled(cluster) = edit @entries[index] else panic("a listed cluster is lent")
+  cluster.allocate_all(caller)
+  relist(edit @wholly_free, edit @partly_used, index, :full)
+  Span { first: cluster.first, size }
+}
+
+// A device has only one short cluster, so this looks at two at most.
+fn Stripe.find_huge(self, size: Count) -> Size? {
+  for position in reverse 0..@wholly_free.size {
+    index = @wholly_free.key_at(position)
+    if @entries[index] is :pooled(cluster) and cluster.suits_huge(size) { return index }
+  }
+
+  none
 }
 
 pub fn Stripe.free(edit self, index: Size, caller: Caller, slot: Slot) -> Lookup {

@@ -57,3 +57,25 @@ test "a stripe is full only with nothing lent or free, and a free changes its st
     expect stripe.free(0, ann, 0) == :answered(:freed)
   }
 }
+
+test "a huge page takes the cluster that would be lent next, which stays in the stripe" {
+  var stripe = stripe_of_two()
+  expect stripe.allocate_huge(2, ann) == Span { first: 0, size: 2 }
+  expect stripe.allocate_huge(2, ann) == Span { first: 4, size: 2 }
+  expect stripe.allocate_huge(2, ann) is none
+  expect stripe.full_stamp() == 0
+
+  expect stripe.free(1, ann, 4) == :answered(:freed)
+  expect stripe.allocate_huge(2, ann) is none
+  expect stripe.free(1, ann, 5) == :answered(:freed)
+  expect stripe.allocate_huge(2, ann) == Span { first: 4, size: 2 }
+}
+
+test "a huge page passes over a short cluster, which keeps its turn" {
+  var stripe =
+    Stripe.new([Span { first: 8, size: 1 }, Span { first: 0, size: 2 }, Span { first: 4, size: 2 }])
+
+  expect stripe.allocate_huge(2, ann) == Span { first: 0, size: 2 }
+  expect stripe.lend(:wholly_free, 0)?.first == 8
+  expect stripe.lend(:wholly_free, 1)?.first == 4
+}
