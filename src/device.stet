@@ -3,7 +3,7 @@
 part counting
 
 import ./cluster { Caller, Cluster, Freeing }
-import ./layout { Slot }
+import ./layout { Count, Slot, Span }
 import ./shards { Loan, Shard, Shards }
 import ./snapshot { ClusterView }
 import ./stripe { Entry, Lookup, Want, is_full, is_wanted }
@@ -23,6 +23,10 @@ pub Device is Shards {
     @shards[key].take_back(key, index, cluster)
   }
 
+  fn allocate_huge(edit self, key: Int, size: Count, caller: Caller) -> Span? {
+    @shards[key].allocate_huge(key, size, caller)
+  }
+
   fn free_pooled(edit self, key: Int, index: Size, caller: Caller, slot: Slot) -> Lookup {
     @shards[key].free_pooled(key, index, caller, slot)
   }
@@ -36,6 +40,7 @@ pub Device is Shards {
 
   fn drain(edit self, key: Int) -> Cluster? { @shards[key].drain(key) }
   fn loan(self, key: Int) -> Loan? { @shards[key].loan(key) }
+  fn unused_cached(self, key: Int, size: Count) -> Slot? { @shards[key].unused_cached(key, size) }
 
   fn allocate_cached(edit self, key: Int, caller: Caller) -> Slot? {
     @shards[key].allocate_cached(key, caller)

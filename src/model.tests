@@ -1,17 +1,24 @@
 // What callers may see of the manager, written from the spec: a list of who holds each slot.
 import ./cluster { Caller, Freeing }
-import ./layout { Slot }
+import ./layout { Count, Slot, Span }
 import ./swap { Swap }
 
 // There are few callers and slots, so that generated requests often meet.
 pub type Process = ann | bo
 pub type SlotNumber = Int where -1 <= it <= 6
 
-pub type Request = allocate(Process) | free(Process, SlotNumber) | give_back | inspect
+pub type Request =
+  | allocate(Process)
+  | huge(Process)
+  | free(Process, SlotNumber)
+  | give_back
+  | inspect
 
 pub type Answer =
   | allocated(Slot)
   | device_full
+  | allocated_huge(Span)
+  | no_whole_cluster
   | freeing(Freeing)
   | given_back
   | holders(List<Caller?>)
@@ -27,6 +34,11 @@ pub fn perform(swap: Swap, number: Size, request: Request) -> Answer {
     } else {
       :device_full
     }
+    :huge(process) => if worker.allocate_huge(caller_of(process)) is some(span) {
+      :allocated_huge(span)
+    } else {
+      :no_whole_cluster
+    }
     :free(process, slot) => :freeing(worker.free(caller_of(process), slot))
     :give_back => {
       worker.give_back()
@@ -36,9 +48,18 @@ pub fn perform(swap: Swap, number: Size, request: Request) -> Answer {
   }
 }
 
-pub data Model { holders: List<Caller?> }
+pub data Model { holders: List<Caller?>, cluster_size: Count }
 
-pub fn Model.new(slots: Size) -> Model { Model { holders: List<Caller?>.filled(slots, none) } }
+pub fn Model.new(slots: Size, cluster_size: Count) -> Model {
+  Model { holders: List<Caller?>.filled(slots, none), cluster_size }
+}
+
+// Whether a full-sized cluster starts at this slot, and has no slot allocated.
+fn Model.is_whole_at(self, first: Slot) -> Bool {
+  first % @cluster_size == 0
+    and first + @cluster_size <= @holders.size
+    and @holders[first..first + @cluster_size].all(holder => holder is none)
+}
 
 // Returns whether the spec allows this answer now, and makes the change that it stands for.
 pub fn Model.accepts(edit self, request: Request, answer: Answer) -> Bool {
@@ -49,6 +70,13 @@ pub fn Model.accepts(edit self, request: Request, answer: Answer) -> Bool {
       true
     }
     (:allocate(_), :device_full) => @holders.all(holder => holder is not none)
+    (:huge(process), :allocated_huge(span)) => {
+      if span.size != @cluster_size or not @is_whole_at(span.first) { return false }
+      for offset in 0..span.size { @holders[span.first + offset] = caller_of(process) }
+      true
+    }
+    (:huge(_), :no_whole_cluster) =>
+      not List.filled_by(@holders.size, slot => @is_whole_at(slot)).has(true)
     (:free(process, slot), :freeing(freeing)) => freeing == @free(caller_of(process), slot)
     (:give_back, :given_back) => true
     (:inspect, :holders(holders)) => holders == @holders

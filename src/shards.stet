@@ -1,7 +1,7 @@
 // The separately locked parts of the manager: the pool's stripes and the workers' caches. They're
 // all behind one port, because an `atomic` block can only hold the locks of one.
 import ./cluster { Caller, Cluster, Freeing }
-import ./layout { Slot }
+import ./layout { Count, Slot, Span }
 import ./snapshot { ClusterView }
 import ./stripe { Lookup, Stripe, Want }
 
@@ -17,12 +17,14 @@ pub locked port Shards = Shard {
   can_lend,
   lend,
   take_back,
+  allocate_huge,
   free_pooled,
   full_stamp,
   view_pooled,
   fill,
   drain,
   loan,
+  unused_cached,
   allocate_cached,
   free_cached,
   view_cached,
@@ -54,6 +56,10 @@ pub fn Shard.take_back(edit self, _key: Int, index: Size, take cluster: Cluster)
   @as_stripe().take_back(index, cluster)
 }
 
+pub fn Shard.allocate_huge(edit self, _key: Int, size: Count, caller: Caller) -> Span? {
+  @as_stripe().allocate_huge(size, caller)
+}
+
 pub fn Shard.free_pooled(edit self, _key: Int, index: Size, caller: Caller, slot: Slot) -> Lookup {
   @as_stripe().free(index, caller, slot)
 }
@@ -78,6 +84,12 @@ pub fn Shard.drain(edit self, _key: Int) -> Cluster? {
 pub fn Shard.loan(self, _key: Int) -> Loan? {
   cached = try @as_cache()
   Loan { first: cached.cluster.first, drawn_as: cached.drawn_as }
+}
+
+// Returns the first slot of the cached cluster, if that has this size and no slot allocated.
+pub fn Shard.unused_cached(self, _key: Int, size: Count) -> Slot? {
+  cluster = (try @as_cache()).cluster
+  if cluster.suits_huge(size) { cluster.first } else { none }
 }
 
 pub fn Shard.allocate_cached(edit self, _key: Int, caller: Caller) -> Slot? {

@@ -3,7 +3,7 @@
 part steps
 
 import ./cluster { Caller, Freeing }
-import ./layout { Count, Layout, Slot }
+import ./layout { Count, Layout, Slot, Span }
 import ./shards { Loan, Shard, Shards }
 import ./snapshot { ClusterView, Snapshot }
 import ./stripe { Lookup, Stripe, Want }
@@ -137,15 +137,18 @@ fn Worker.total_of_full_stamps(edit self) -> Int? {
   total
 }
 
-// Draws a cluster of this kind from the first stripe that has one. Each worker begins at a stripe
-// of its own, so most of its slots come from there, and its frees seldom meet another worker's.
+// Each worker begins at a stripe of its own, so most of its slots come from there, and its frees
+// seldom meet another worker's.
+fn Worker.stripe_to_try(self, step: Size) -> Size { (@number + step) % @swap.layout.stripes }
+
+// Draws a cluster of this kind from the first stripe that has one.
 fn Worker.search(edit self, want: Want, caller: Caller) -> Slot? {
   claim every Worker.draw returned slot { slot is none or slot == result }
 
   for step in 0..@swap.layout.stripes {
     invariant every Worker.draw returned slot { slot is none }
 
-    stripe = (@number + step) % @swap.layout.stripes
+    stripe = @stripe_to_try(step)
     if not @can_draw(stripe, want) { continue }
 
     asked = @traffic.shared_locks.ask_for_lock()
@@ -248,6 +251,50 @@ fn Swap.send_home(self, worker: Size) -> ignorable Bool {
   home = @layout.home_of(cluster.first)
   Shards.take_back(home.stripe, home.index, cluster)
   true
+}
+
+// Allocates every slot of a full-sized cluster, which is then a full one in the pool. Returns none
+// only if, at some moment during the call, each full-sized cluster had a slot allocated.
+pub fn Worker.allocate_huge(edit self, caller: Caller) -> Span? {
+  for step in 0..@swap.layout.stripes {
+    stripe = @stripe_to_try(step)
+    asked = @traffic.shared_locks.ask_for_lock()
+    atomic Shards[stripe] {
+      @traffic.shared_locks.got_lock(asked)
+      if @swap.huge_from_stripe(stripe, caller) is some(span) { return span }
+    }
+  }
+
+  asked = @traffic.shared_locks.ask_for_lock()
+  atomic Shards {
+    @traffic.shared_locks.got_lock(asked)
+    @huge_from_anywhere(caller)
+  }
+}
+
+fn Swap.huge_from_stripe(self, stripe: Size, caller: Caller) -> Span? {
+  Shards.allocate_huge(stripe, @layout.cluster_size, caller)
+}
+
+// The caller holds every lock. A cluster may have become free in the pool while it waited for them,
+// so this looks there again before it empties a cache or gives up.
+fn Worker.huge_from_anywhere(self, caller: Caller) -> Span? {
+  for step in 0..@swap.layout.stripes {
+    if @swap.huge_from_stripe(@stripe_to_try(step), caller) is some(span) { return span }
+  }
+
+  for other in 0..@swap.workers {
+    if @swap.huge_from_cache(other, caller) is some(span) { return span }
+  }
+
+  none
+}
+
+// The pool has no other cluster that would do, so the one that's sent home is the one that's taken.
+fn Swap.huge_from_cache(self, worker: Size, caller: Caller) -> Span? {
+  first = try Shards.unused_cached(@cache_key(worker), @layout.cluster_size)
+  @send_home(worker)
+  @huge_from_stripe(@layout.home_of(first).stripe, caller)
 }
 
 // Frees one of the caller's slots. Any worker can, whichever one allocated it.

@@ -199,6 +199,56 @@ test "one own lock in 101 is timed, whichever step takes it" with Shards = small
   expect worker.traffic.shared_locks == Locks { taken: 2 }
 }
 
+fn Swap.huge(self, number: Size) -> Slot? {
+  var worker = @worker(number)
+  worker.allocate_huge(ann)?.first
+}
+
+test "a huge page takes the pool's clusters first, and leaves the caches alone"
+    with Shards = small.new_shards() {
+  expect allocate_many(0, 1) == [0] and small.free(0, ann, 0) == :freed
+  expect small.huge(0) == 8 and small.huge(0) == 4
+  expect small.snapshot().clusters == [
+    view(0, "....", :cached(0)),
+    view(4, "xxxx", :pooled(:full)),
+    view(8, "xxxx", :pooled(:full)),
+  ]
+}
+
+test "a huge page then empties just the first cache whose cluster is unused"
+    with Shards = small.new_shards() {
+  expect allocate_many(2, 1) == [0] and allocate_many(1, 1) == [4] and allocate_many(0, 1) == [8]
+  expect small.free(0, ann, 0) == :freed and small.free(0, ann, 4) == :freed
+
+  var worker = small.worker(2)
+  expect worker.allocate_huge(ann) == Span { first: 4, size: 4 }
+  expect small.snapshot().clusters
+    == [view(0, "....", :cached(2)), view(4, "xxxx", :pooled(:full)), view(8, "x...", :cached(0))]
+
+  // It tried both stripes and then took every lock, which is neither a draw nor a recall.
+  expect worker.traffic == Traffic { shared_locks: Locks { taken: 3 } }
+}
+
+test "a huge page never takes the short cluster, from the pool or from a cache" {
+  swap = device(3, cluster_size: 2, stripes: 2, workers: 2)
+  with Shards = swap.new_shards() {
+    expect swap.huge(1) == 0 and swap.huge(1) is none
+
+    expect perform(swap, 1, :allocate(:ann)) == :allocated(2)
+    expect swap.free(1, caller_of(:ann), 2) == :freed
+    expect swap.huge(1) is none
+    expect swap.snapshot().clusters[1] == view(2, ".", :cached(1))
+  }
+}
+
+test "a huge page takes a cluster that came free in the pool while it waited for every lock"
+    with Shards = small.new_shards() {
+  expect allocate_many(0, 1) == [0] and small.free(0, ann, 0) == :freed
+  for _ in 0..2 { Shards.allocate_huge.answer_next(none) }
+  expect small.huge(1) == 4
+  expect Shards.drain never called
+}
+
 type Few = Int where 1 <= it <= 3
 type SlotCount = Int where 1 <= it <= 6
 type WorkerNumber = Int where 0 <= it < 3
@@ -210,7 +260,7 @@ test "the manager agrees with a plain list of holders" (
   steps: List<(WorkerNumber, Request)>,
 ) {
   swap = Swap { layout: Layout { slots, cluster_size, stripes }, workers: 3 }
-  var model = Model.new(slots)
+  var model = Model.new(slots, cluster_size)
   with Shards = swap.new_shards() {
     for (worker, request) in steps {
       before = swap.snapshot()
@@ -221,7 +271,38 @@ test "the manager agrees with a plain list of holders" (
       expect after.holders() == model.holders
       expect after.find_fault(slots) is none
       if answer is :freeing(freeing) and freeing is not :freed { expect after == before }
+      if answer is :no_whole_cluster { expect after == before }
     }
+  }
+}
+
+type MoreSlots = Int where 1 <= it <= 11
+
+test "a huge page takes the first full-sized cluster that its worker would draw" (
+  slots: MoreSlots,
+  cluster_size: Few,
+  stripes: Few,
+  steps: List<(WorkerNumber, Request)>,
+  number: WorkerNumber,
+) {
+  swap = device(slots, cluster_size, stripes, workers: 3)
+  drawn = with Shards = swap.new_shards() {
+    for (worker, request) in steps { _ = perform(swap, worker, request) }
+
+    // Dropping the cached cluster makes room for a draw, and leaves the pool's order as it is.
+    var worker = swap.worker(number), firsts = List<Slot>()
+    _ = Shards.drain(worker.cache)
+    while worker.search(:wholly_free, ann) is not none {
+      cluster = Shards.drain(worker.cache) else panic("a cluster was drawn")
+      if cluster.holders.size == cluster_size { firsts.push(cluster.first) }
+    }
+
+    firsts
+  }
+
+  with Shards = swap.new_shards() {
+    for (worker, request) in steps { _ = perform(swap, worker, request) }
+    for first in drawn { expect swap.huge(number) == first }
   }
 }
 
@@ -232,13 +313,19 @@ test "each lock that a worker takes is counted, as its own or as shared" (
   steps: List<(WorkerNumber, Request)>,
 ) {
   swap = Swap { layout: Layout { slots, cluster_size, stripes }, workers: 3 }
-  var workers = List.filled_by(3, number => swap.worker(number)), own_frees = 0
+  var workers = List.filled_by(3, number => swap.worker(number)), own_frees = 0, huge_locks = 0
   with Shards = swap.new_shards() {
     for (number, request) in steps {
       edit worker = workers[number]
       earlier = Shards.free_cached.calls.size
       match request {
         :allocate(process) => _ = worker.allocate(caller_of(process))
+        :huge(process) => {
+          // Each stripe is tried under its own lock, and any further tries share one block.
+          tries = Shards.allocate_huge.calls.size
+          _ = worker.allocate_huge(caller_of(process))
+          huge_locks += min(Shards.allocate_huge.calls.size - tries, stripes + 1)
+        }
         :free(process, slot) => _ = worker.free(caller_of(process), slot)
         :give_back => _ = worker.give_back()
         :inspect => {}
@@ -251,7 +338,7 @@ test "each lock that a worker takes is counted, as its own or as shared" (
     for worker in workers { total.add(worker.traffic) }
 
     // A call of any of these takes a lock, or is the first in a block. The other operations are
-    // only used in a block that draws a cluster or makes a recall.
+    // only used in a block that draws a cluster, makes a recall or serves a huge page.
     locks = Shards.allocate_cached.calls.size
       + Shards.free_cached.calls.size
       + Shards.loan.calls.size
@@ -259,7 +346,8 @@ test "each lock that a worker takes is counted, as its own or as shared" (
       + Shards.full_stamp.calls.size
       + Shards.can_lend.calls.size
     draws = Shards.can_lend.calls.count(call => call.result == true)
-    expect total.own_locks.taken + total.shared_locks.taken == locks + draws + total.recalls
+    expect total.own_locks.taken + total.shared_locks.taken
+      == locks + draws + total.recalls + huge_locks
 
     // A give-back looks at the cache by itself, and again under two locks if it has a cluster.
     second_looks = Shards.loan.calls.count(call => call.result is some(some(_))) / 2
@@ -294,7 +382,8 @@ fn expect_sequential(swap: Swap, scripts: [List<Request>]) {
 
     calls = concurrency_check.merge(record + [[recorded_call(swap, 0, :inspect)]])
     expect calls.all(call => call.result is not none)
-    violation = concurrency_check.find_violation(Model.new(slots), calls, (edit model, call) => {
+    start = Model.new(slots, swap.layout.cluster_size)
+    violation = concurrency_check.find_violation(start, calls, (edit model, call) => {
       call.result is some(answer) and model.accepts(call.request, answer)
     })
 
@@ -341,6 +430,14 @@ test "workers that race for the last slots match some sequential order" {
   expect_sequential(swap, List.filled(swap.workers, script))
 }
 
+test "huge pages that race with draws, frees and give-backs match some sequential order" {
+  expect_sequential(cramped_devices[each(0..cramped_devices.size)], [
+    [:allocate(:ann), :free(:ann, 0), :give_back, :allocate(:ann), :inspect],
+    [:allocate(:ann), :free(:ann, 2), :huge(:bo), :free(:bo, 0), :free(:bo, 1)],
+    [:huge(:bo), :inspect, :huge(:ann), :huge(:ann)],
+  ])
+}
+
 // On a device of two stripes with a slot each, frees the other stripe's and allocates this one's.
 fn fill_only(stripe: Size) {
   _ = Shards.free_pooled(1 - stripe, 0, ann, 1 - stripe)
@@ -354,8 +451,8 @@ fn fill_only(stripe: Size) {
 type Dodger {}
 
 Dodger is Shards {
-  forward can_lend, lend, take_back, free_pooled, view_pooled
-  forward fill, drain, loan, allocate_cached, free_cached, view_cached
+  forward can_lend, lend, take_back, allocate_huge, free_pooled, view_pooled
+  forward fill, drain, loan, unused_cached, allocate_cached, free_cached, view_cached
 
   fn full_stamp(self, key: Int) -> Size? {
     fill_only(key)
@@ -425,13 +522,28 @@ fn churn(swap: Swap, number: Size) {
   }
 }
 
+// Allocates a huge page if it can, and frees it.
+fn churn_huge(swap: Swap, number: Size) {
+  caller = Caller(u32(number))
+  var worker = swap.worker(number)
+  span = worker.allocate_huge(caller) else return
+  for offset in 0..span.size { Held.add(span.first + offset, caller) }
+  for offset in 0..span.size {
+    Held.remove(span.first + offset, caller)
+    expect worker.free(caller, span.first + offset) == :freed
+  }
+}
+
 test "at every step, each slot has one owner and the slots add up" {
   swap = cramped_devices[each(0..cramped_devices.size)]
   with Shards = swap.new_shards(), Held = Receipts {} {
     always(
       () => has_single_owners(swap) and adds_up(swap),
       () => {
-        simulate(only: [], () => cores.each(swap.workers, worker => churn(swap, worker)))
+        simulate(only: [], () => cores.each(swap.workers, worker => {
+          churn(swap, worker)
+          churn_huge(swap, worker)
+        }))
       },
     )
 

@@ -90,6 +90,17 @@ fn are_draws_private() -> Bool {
   }
 }
 
+// A huge page that its worker's stripe can serve needs no other lock.
+fn are_huge_pages_private() -> Bool {
+  swap = Swap { layout: Layout { slots: 100, cluster_size: 1, stripes: 2 }, workers: 2 }
+  with Shards = swap.new_shards() {
+    runs_beside([1, 2, 3], () => {
+      var worker = swap.worker(0)
+      _ = worker.allocate_huge(ann)
+    })
+  }
+}
+
 // The first call draws a cluster, and later ones find it in the cache. A lock that's timed is taken
 // in another way, so this goes on until an allocation's and a free's have been.
 fn allocate_and_free(swap: Swap, number: Size) {
@@ -111,9 +122,10 @@ fn start_tour() -> Worker {
 
 // Takes a lock at every place where src/swap.stet times one. A new place has to be added here.
 fn tour(edit worker: Worker) {
-  _ = worker.free(ann, 0)   // This follows the cluster to the other cache.
+  _ = worker.free(ann, 0)  // This follows the cluster to the other cache.
   _ = worker.allocate(ann)  // This draws slot 1's cluster.
   _ = worker.allocate(ann)  // This gives it back, asks if the device is full, and makes a recall.
+  _ = worker.allocate_huge(ann)  // This tries the stripe, and then takes every lock.
 }
 
 type Kind = own | shared
@@ -207,6 +219,11 @@ fn main() -> u8 {
 
   if not are_draws_private() {
     Log.line("a worker needed more than its cache and its stripe to change clusters")
+    return 1
+  }
+
+  if not are_huge_pages_private() {
+    Log.line("a worker needed more than its stripe for a huge page")
     return 1
   }
 
