@@ -1,0 +1,64 @@
+// The lines of a paging trace.
+import ./cluster { Caller }
+import ./layout { Count }
+
+// A page's name is any word, and needn't be UTF-8.
+pub type Action = out(page: [u8]) | huge(page: [u8]) | page_in(page: [u8]) | exit
+
+pub data Event { worker: Size, process: Caller, action: Action }
+
+pub type Problem = unknown_event | bad_worker(workers: Count) | bad_process
+
+pub Problem is Shown {
+  fn text(self) -> LogLine {
+    match self {
+      :unknown_event => "expected WORKER out|huge|in PROCESS PAGE, or WORKER exit PROCESS"
+      :bad_worker(workers) => "the worker has to be a number from 0 to {workers - 1}"
+      :bad_process => "the process has to be a number from 0 to {u32.max_value()}"
+    }
+  }
+}
+
+const blanks = ascii_set(" \t")
+
+// Returns none for a blank line or a comment.
+pub fn parse(line: [u8], workers: Count) -> Event? {
+  var at = 0
+  first = next_field(line, edit at)
+  if first.is_empty() or first.starts_with("#") { return none }
+
+  verb = next_field(line, edit at)
+  process = next_field(line, edit at)
+  page = next_field(line, edit at)
+  if not next_field(line, edit at).is_empty() { fail Problem.unknown_event }
+
+  action = action_of(verb, page) else fail Problem.unknown_event
+  worker = number_below(first, workers) else fail Problem.bad_worker(workers)
+  caller = number_below(process, 1 << 32) else fail Problem.bad_process
+  Event { worker, process: Caller(u32(caller)), action }
+}
+
+// Returns an empty field at the end of the line.
+fn next_field(line: [u8], edit at: Int) -> [u8] {
+  start = line.skip(at, blanks)
+  at = start + (line[start..].find_in(blanks) else line.size - start)
+  line[start..at]
+}
+
+fn action_of(verb: [u8], page: [u8]) -> Action? {
+  if page.is_empty() {
+    return if verb == "exit" { :exit } else { none }
+  }
+
+  match verb {
+    "out" => :out(page)
+    "huge" => :huge(page)
+    "in" => :page_in(page)
+    else => none
+  }
+}
+
+fn number_below(field: [u8], end: Count) -> Size? {
+  number = try field.parse_digits(10)
+  if number < end { number } else { none }
+}
