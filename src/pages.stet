@@ -1,0 +1,54 @@
+// The pages that are out, and the slots that each one has. Memory follows how many there are now,
+// and each process has a table of its own, so its exit doesn't look at the others' pages.
+import ./cluster { Caller }
+import ./layout { Span }
+
+// A process is only listed while it has a page out.
+pub type Pages { by_process: Map<Caller, Table> = Map() }
+
+type Table {
+  by_name: Map<List<u8>, Span> = Map(),
+  most: Size = 0,  // the most pages that it has had since it last shrank
+}
+
+pub fn Pages.new() -> Pages { Pages {} }
+
+pub fn Pages.has(self, process: Caller, name: [u8]) -> Bool {
+  @by_process.get(process) is some(table) and table.by_name.has(name)
+}
+
+pub fn Pages.add(edit self, process: Caller, name: [u8], span: Span) {
+  edit table = @by_process.get_or_insert_by(process, () => Table {})
+  table.by_name[name] = span
+  table.most = max(table.most, table.by_name.size)
+}
+
+// Returns none if the page isn't out.
+pub fn Pages.remove(edit self, process: Caller, name: [u8]) -> Span? {
+  edit table = @by_process.get(process) else return none
+  span = try table.by_name.swap_remove(name)
+  if table.by_name.is_empty() { @by_process.swap_remove(process) } else { table.trim() }
+  span
+}
+
+// A Map keeps its largest size, so without this, processes that took turns to fill the device would
+// each keep a table as large as that.
+fn Table.trim(edit self) {
+  if @by_name.size > @most / 4 { return }
+  @by_name.shrink_to_fit()
+  @most = @by_name.size
+}
+
+// Returns the slots of all the process's pages, lowest first.
+pub fn Pages.remove_all(edit self, process: Caller) -> List<Span> {
+  table = @by_process.swap_remove(process) else return []
+  var spans = table.by_name.values()
+  spans.sort_by_int(span => span.first)
+  spans
+}
+
+pub fn Pages.for_each<E>(self, visit: fn(Caller, Span) fails E) {
+  for process, table in @by_process {
+    for _, span in table.by_name { visit(process, span) }
+  }
+}
