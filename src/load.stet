@@ -143,24 +143,14 @@ pub fn run(swap: Swap, load: Load) -> Outcome {
   }
 }
 
-// Checks the device, and compares it with what the workers believe that they hold.
 fn audit(snapshot: Snapshot, slots: Size, drivers: [Driver]) {
-  if snapshot.find_fault(slots) is some(fault) { fail fault }
-
-  var believed = List<Caller?>.filled(slots, none)
-  for driver in drivers {
-    for batch in driver.batches {
-      for slot in batch {
-        if slot >= slots { fail Fault.beyond_device(slot) }
-        if believed[slot] is not none { fail Fault.two_owners(slot) }
-        believed[slot] = driver.caller
+  snapshot.audit(slots, holds => {
+    for driver in drivers {
+      for batch in driver.batches {
+        for slot in batch { holds(driver.caller, slot) }
       }
     }
-  }
-
-  for slot, holder in snapshot.holders() {
-    if holder != believed[slot] { fail Fault.wrong_holder(slot) }
-  }
+  })
 }
 
 fn total_tally(drivers: [Driver]) -> Tally {

@@ -123,6 +123,23 @@ pub fn Snapshot.holders(self) -> List<Caller?> {
   @clusters.flat_map(cluster => cluster.holders)
 }
 
+// Checks the device, and compares it with what the callers believe that they hold. `list_held` has
+// to call its argument once for each of those slots.
+pub fn Snapshot.audit(self, slots: Size, list_held: fn(fn(Caller, Slot) fails Fault) fails Fault) {
+  if @find_fault(slots) is some(fault) { fail fault }
+
+  var believed = List<Caller?>.filled(slots, none)
+  list_held((caller, slot) => {
+    if slot >= slots { fail Fault.beyond_device(slot) }
+    if believed[slot] is not none { fail Fault.two_owners(slot) }
+    believed[slot] = caller
+  })
+
+  for slot, holder in @holders() {
+    if holder != believed[slot] { fail Fault.wrong_holder(slot) }
+  }
+}
+
 // A slot is cached if it's unallocated and its cluster is in a cache, and free if that's pooled.
 pub data Totals { allocated: Int = 0, cached: Int = 0, free: Int = 0 }
 
