@@ -1,0 +1,118 @@
+// Runs a trace's events on the manager, one at a time.
+import ./cluster { Caller }
+import ./layout { Slot, Span }
+import ./pages { Pages }
+import ./snapshot { Fault, Snapshot }
+import ./swap { Swap, Worker }
+import ./trace { Event }
+import ./traffic { Traffic }
+
+pub type Answer =
+  | slot(Slot)
+  | cluster(Span)
+  | freed(count: Int)
+  | device_full
+  | no_whole_cluster
+  | already_out
+  | not_out
+
+pub Answer is Shown {
+  fn text(self) -> Text {
+    match self {
+      :slot(slot) => "slot {slot}"
+      :cluster(span) => "slots {span.first}-{span.first + span.size - 1}"
+      :freed(count) => "freed {count}"
+      :device_full => "refused: device full"
+      :no_whole_cluster => "refused: no whole cluster"
+      :already_out => "refused: already out"
+      :not_out => "refused: not out"
+    }
+  }
+}
+
+pub data Tally {
+  events: Int = 0,
+  ordinary_out: Int = 0,
+  device_full: Int = 0,
+  huge_out: Int = 0,
+  no_whole_cluster: Int = 0,
+  slots_freed: Int = 0,
+  other_refusals: Int = 0,
+}
+
+fn Tally.count(edit self, answer: Answer) {
+  @events += 1
+  match answer {
+    :slot(_) => @ordinary_out += 1
+    :cluster(_) => @huge_out += 1
+    :freed(count) => @slots_freed += count
+    :device_full => @device_full += 1
+    :no_whole_cluster => @no_whole_cluster += 1
+    :already_out | :not_out => @other_refusals += 1
+  }
+}
+
+pub data Outcome { tally: Tally, traffic: Traffic, snapshot: Snapshot }
+
+type Replay { swap: Swap, workers: List<Worker>, pages: Pages, tally: Tally = Tally {} }
+
+fn Replay.new(swap: Swap) -> Replay {
+  Replay {
+    swap,
+    workers: List.filled_by(swap.workers, number => swap.worker(number)),
+    pages: Pages(),
+  }
+}
+
+// Fails if the manager is seen to break a rule.
+fn Replay.apply(edit self, event: Event) -> Answer {
+  answer = perform(edit @workers[event.worker], edit @pages, event)
+  @tally.count(answer)
+  answer
+}
+
+fn perform(edit worker: Worker, edit pages: Pages, event: Event) -> Answer {
+  process = event.process
+  match event.action {
+    :out(page) | :huge(page) if pages.has(process, page) => :already_out
+    :out(page) => {
+      slot = worker.allocate(process) else return :device_full
+      pages.add(process, page, Span { first: slot, size: 1 })
+      :slot(slot)
+    }
+    :huge(page) => {
+      span = worker.allocate_huge(process) else return :no_whole_cluster
+      pages.add(process, page, span)
+      :cluster(span)
+    }
+    :page_in(page) => {
+      span = pages.remove(process, page) else return :not_out
+      free_all(edit worker, process, [span])
+    }
+    :exit => free_all(edit worker, process, pages.remove_all(process))
+  }
+}
+
+fn free_all(edit worker: Worker, process: Caller, spans: [Span]) -> Answer {
+  for span in spans {
+    for slot in span.first..span.first + span.size {
+      if worker.free(process, slot) is not :freed { fail Fault.wrong_holder(slot) }
+    }
+  }
+
+  :freed(spans.sum(span => Int(span.size)))
+}
+
+// Checks the device, and compares it with the pages that are out.
+fn Replay.finish(self) -> Outcome {
+  snapshot = @swap.snapshot()
+  snapshot.audit(@swap.layout.slots, holds => {
+    @pages.for_each((process, span) => {
+      for slot in span.first..span.first + span.size { holds(process, slot) }
+    })
+  })
+
+  var traffic = Traffic {}
+  for worker in @workers { traffic.add(worker.traffic) }
+  Outcome { tally: @tally, traffic, snapshot }
+}

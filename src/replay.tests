@@ -1,0 +1,149 @@
+import ./cluster { Freeing }
+import ./layout { Count, Layout }
+import ./model { Model, Process, caller_of }
+import ./shards { Shards }
+import ./snapshot { view }
+import ./trace { Action }
+
+fn device(slots: Count, cluster_size: Count, stripes: Count, workers: Count) -> Swap {
+  Swap { layout: Layout { slots, cluster_size, stripes }, workers }
+}
+
+// Returns the answers to these lines, and then the outcome.
+fn play(swap: Swap, lines: [Str]) -> (List<Text>, Outcome) {
+  with Shards = swap.new_shards() {
+    var replay = Replay(swap)
+    answers = lines.map(line => {
+      event = trace.parse(line, swap.workers) else panic("each line is an event")
+      replay.apply(event).text()
+    })
+
+    (answers, replay.finish())
+  }
+}
+
+const one_cluster = device(4, cluster_size: 4, stripes: 1, workers: 1)
+
+test "each answer is counted as its own kind" {
+  (answers, outcome) = play(device(3, cluster_size: 2, stripes: 1, workers: 1), [
+    "0 huge 1 H", "0 huge 1 I", "0 out 1 a", "0 out 1 b", "0 out 1 b", "0 out 1 H", "0 huge 1 a",
+    "0 in 1 b", "0 in 1 H", "0 exit 1", "0 exit 1",
+  ])
+
+  expect answers == [
+    "slots 0-1",
+    "refused: no whole cluster",
+    "slot 2",
+    "refused: device full",
+    "refused: device full",
+    "refused: already out",
+    "refused: already out",
+    "refused: not out",
+    "freed 2",
+    "freed 1",
+    "freed 0",
+  ]
+
+  expect outcome.tally == Tally {
+    events: 11,
+    ordinary_out: 1,
+    device_full: 2,
+    huge_out: 1,
+    no_whole_cluster: 1,
+    slots_freed: 3,
+    other_refusals: 3,
+  }
+}
+
+test "an exit frees the lowest slot first, whatever order its pages went out in" {
+  _ = play(device(6, cluster_size: 2, stripes: 3, workers: 3), [
+    "2 out 1 a", "1 huge 1 H", "0 out 2 a", "0 out 1 b", "2 out 1 c", "1 exit 1",
+  ])
+
+  // Each free begins with a look in the worker's own cache, whose key is 4.
+  looks = Shards.free_cached.calls.filter(call => call.args._key == 4)
+  expect looks.map(call => call.args.slot) == [1, 2, 3, 4, 5]
+}
+
+test "a replay fails if the manager refuses to free a page's slot" {
+  Shards.free_cached.answer_next(each(Freeing.not_allocated, Freeing.held_by_another))
+  expect play(one_cluster, ["0 out 1 a", each("0 in 1 a", "0 exit 1")]) fails Fault.wrong_holder(0)
+}
+
+test "a replay ends by comparing the device with the pages that are out" {
+  Shards.view_pooled.answer_next([view(0, "xxx.", :pooled(:partly_used))])
+  expect play(one_cluster, ["0 huge 1 H"]) fails Fault.wrong_holder(3)
+
+  Shards.allocate_cached.answer_next(none)
+  Shards.allocate_cached.answer_next(some(0))
+  expect play(one_cluster, ["0 out 1 a", "0 out 1 b"]) fails Fault.two_owners(0)
+}
+
+type Few = Int where 1 <= it <= 3
+type SlotCount = Int where 1 <= it <= 7
+type WorkerNumber = Int where 0 <= it < 3
+type Name = a | b | c
+type Deed = out(Name) | huge(Name) | page_in(Name) | exit
+
+// The ticket's rules for pages, as a plain list with an entry for each slot that's out.
+type PlainPages { device: Model, out: List<(Process, Name, Slot)> = [] }
+
+fn PlainPages.accepts(edit self, process: Process, deed: Deed, answer: Answer) -> Bool {
+  mine = @out.filter(
+    ((whose, name, _)) => whose == process and match deed {
+      :out(page) | :huge(page) | :page_in(page) => page == name
+      :exit => true
+    }
+  )
+
+  match (deed, answer) {
+    (:out(_) | :huge(_), _) if not mine.is_empty() => answer == :already_out
+    (:out(name), :slot(slot)) => {
+      @out.push((process, name, slot))
+      @device.accepts(:allocate(process), :allocated(slot))
+    }
+    (:huge(name), :cluster(span)) => {
+      for offset in 0..span.size { @out.push((process, name, span.first + offset)) }
+      @device.accepts(:huge(process), :allocated_huge(span))
+    }
+    (:out(_), :device_full) => @device.accepts(:allocate(process), :device_full)
+    (:huge(_), :no_whole_cluster) => @device.accepts(:huge(process), :no_whole_cluster)
+    (:page_in(_), _) if mine.is_empty() => answer == :not_out
+    (:page_in(_) | :exit, :freed(count)) => {
+      for (_, _, slot) in mine { @device.holders[slot] = none }
+      @out.retain(entry => not mine.has(entry))
+      count == mine.size
+    }
+    else => false
+  }
+}
+
+test "a replay agrees with a plain list of pages" (
+  slots: SlotCount,
+  cluster_size: Few,
+  stripes: Few,
+  steps: List<(WorkerNumber, Process, Deed)>,
+) {
+  swap = device(slots, cluster_size, stripes, workers: 3)
+  var replay = Replay(swap), plain = PlainPages { device: Model.new(slots, cluster_size) }
+  with Shards = swap.new_shards() {
+    for (worker, process, deed) in steps {
+      action: Action = match deed {
+        :out(page) => :out(page.name)
+        :huge(page) => :huge(page.name)
+        :page_in(page) => :page_in(page.name)
+        :exit => :exit
+      }
+
+      before = replay.finish()
+      answer = replay.apply(Event { worker, process: caller_of(process), action })
+      after = replay.finish()
+
+      expect plain.accepts(process, deed, answer)
+      expect after.snapshot.holders() == plain.device.holders
+      if answer is :already_out | :not_out {
+        expect after.snapshot == before.snapshot and after.traffic == before.traffic
+      }
+    }
+  }
+}
