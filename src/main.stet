@@ -2,8 +2,10 @@ import cli
 import io
 import ./layout { Count, Layout }
 import ./load { Load, Positive, fits_share }
+import ./replay { BadLine }
 import ./report
 import ./shards { Shards }
+import ./snapshot { Fault }
 import ./swap { Swap, Worker, most_shards }
 
 // The shards only change by the steps that src/steps.stet proves. The rest of these only read.
@@ -11,11 +13,13 @@ claim never uses Shards except [
   Shards.allocate_cached,
   Worker.draw,
   Swap.send_home,
+  Swap.huge_from_stripe,
   Shards.free_cached,
   Worker.free_pooled,
   Shards.can_lend,
   Shards.full_stamp,
   Shards.loan,
+  Shards.unused_cached,
   Shards.view_pooled,
   Shards.view_cached,
 ]
@@ -28,19 +32,29 @@ const most_default_stripes = 16
 
 const most_default_batch = 32
 
-// Drives a simulated swap device from many threads, and reports how it coped.
+// These aren't the options' own defaults, since a replay has to know whether they were given.
+const default_operations = 1_000_000
+const default_fill = 90
+const default_seed = 1
+
+// Drives a simulated swap device from many threads or a trace, and reports how it coped.
 data Options {
-  workers: ShardCount = 4,       // threads, each with a cache of its own
-  slots: Count = 262_144,        // slots on the device
-  cluster_size: Count = 256,     // slots in a cluster
-  stripes: ShardCount?,          // locks in the pool (by default one a worker, up to 16)
-  operations: Size = 1_000_000,  // allocations and frees for each worker
-  fill: Positive = 90,           // percent of the device that the workers try to hold
-  batch: Positive?,              // most slots in a batch (by default a worker's share, up to 32)
-  seed: Int = 1,                 // seed for the workers' random choices
+  workers: ShardCount = 4,    // threads, each with a cache of its own
+  slots: Count = 262_144,     // slots on the device
+  cluster_size: Count = 256,  // slots in a cluster
+  stripes: ShardCount?,       // locks in the pool (by default one a worker, up to 16)
+  operations: Size?,          // allocations and frees for each worker (by default 1000000)
+  fill: Positive?,            // percent of the device that the workers try to hold (by default 90)
+  batch: Positive?,           // most slots in a batch (by default a worker's share, up to 32)
+  seed: Int?,                 // seed for the workers' random choices (by default 1)
+  replay: cli.FileOrDash?,    // a trace to run instead of the random load, or - for standard input
 }
   where workers + stripe_count(stripes, workers) <= most_shards,
-    "--workers and --stripes (up to 16 by default) can't add up to more than 256"
+    "--workers and --stripes (up to 16 by default) can't add up to more than 256",
+    replay is none or operations is none, "--operations can't be given with --replay",
+    replay is none or fill is none, "--fill can't be given with --replay",
+    replay is none or batch is none, "--batch can't be given with --replay",
+    replay is none or seed is none, "--seed can't be given with --replay"
 
 Options is cli.Cli
 
@@ -60,34 +74,39 @@ fn Options.load(self) -> Load {
 
   // A batch that's asked for is refused if it's more than a worker's share, and else used as it is.
   claim if @batch is some(asked) {
-    if fits_share(@swap(), @fill, asked) { succeeds and result.batch == asked } else { fails }
+    if fits_share(@swap(), @fill else 90, asked) {
+      succeeds and result.batch == asked
+    } else {
+      fails
+    }
   }
 
   // Otherwise it's the largest that fits, up to 32.
   claim if @batch is none {
     succeeds and every size in 1..=Int.max_value() {
-      (size <= result.batch) == (size <= 32 and fits_share(@swap(), @fill, size))
+      (size <= result.batch) == (size <= 32 and fits_share(@swap(), @fill else 90, size))
     }
   }
 
-  share = load.share(@swap(), @fill)
+  fill = @fill else default_fill
+  share = load.share(@swap(), fill)
   batch = @batch else Int(min(share, most_default_batch))
   if batch > share {
     fail cli.invalid("swapsim", "--batch can't be more than {share}, a worker's share of the fill")
   }
 
-  Load { operations: @operations, fill: @fill, batch, seed: @seed }
-}
-
-fn read_options() -> (Swap, Load) {
-  options = cli.read<Options>("swapsim")
-  (options.swap(), options.load())
+  Load {
+    operations: @operations else default_operations,
+    fill,
+    batch,
+    seed: @seed else default_seed,
+  }
 }
 
 fn main() -> u8 {
-  // A report is only written for a run that passed its checks, and any other run exits with 1.
-  claim before io.write_stdout(_) { load.run returned _ }
-  claim (result == 1) == (load.run failed _)
+  // A report is only written for a run that passed its checks, and one that didn't exits with 1.
+  claim before io.write_stdout(_) { load.run returned _ or replay.run returned _ }
+  claim (result == 1) == (load.run failed _ or replay.run failed Fault(_))
 
   // The run has the batch that the command line gave, if it gave one.
   claim before load.run(_, used) {
@@ -96,12 +115,37 @@ fn main() -> u8 {
     }
   }
 
-  (swap, demand) = read_options() catch e { return cli.report(e) }
-  outcome = load.run(swap, demand) catch fault {
-    return io.report(1, "swapsim: a rule was broken: {fault}")
+  options = cli.read<Options>("swapsim") catch e { return cli.report(e) }
+  if options.replay is some(file) { return run_replay(options.swap(), file.path()) }
+
+  demand = options.load() catch e { return cli.report(e) }
+  run_load(options.swap(), demand)
+}
+
+fn run_load(swap: Swap, demand: Load) -> u8 {
+  proved require fits_share(swap, demand.fill, demand.batch)
+
+  outcome = load.run(swap, demand) catch fault { return report_fault(fault) }
+  write_report(report.text(swap, demand, outcome))
+}
+
+// Reads standard input if there's no path.
+fn run_replay(swap: Swap, path: Path?) -> u8 {
+  outcome = replay.run(swap, io.reader_or_stdin(path)) catch e {
+    return match e {
+      Fault(fault) => report_fault(fault)
+      BadLine(bad) => io.report(2, "swapsim: line {bad.number}: {bad.problem}")
+      io.Error(reason) => io.report(2, "swapsim: the trace can't be read: {reason}")
+    }
   }
 
-  io.write_stdout(report.text(swap, demand, outcome)) catch e {
+  write_report(report.replay_text(swap, outcome))
+}
+
+fn report_fault(fault: Fault) -> u8 { io.report(1, "swapsim: a rule was broken: {fault}") }
+
+fn write_report(text: Str) -> u8 {
+  io.write_stdout(text) catch e {
     return io.report(3, "swapsim: the report is incomplete: {e}")
   }
 

@@ -1,5 +1,5 @@
 // These tests run the real main on a simulated machine.
-import server/scenarios { CommandResult, run_command }
+import server/scenarios { CommandResult, run_command, write_file }
 
 fn with_tool(scene: fn()) { scenarios.run(main, autostart: false, scene) }
 
@@ -64,6 +64,19 @@ test "the run is the one that the options ask for" with scenarios {
     result = run_command("{device} --operations 300 --fill 70 --batch 5 --seed {seed}")
     expect result == CommandResult { stdout: expected }
   })
+}
+
+test "the random load has its defaults" {
+  options = Options {
+    stripes: none,
+    operations: none,
+    fill: none,
+    batch: none,
+    seed: none,
+    replay: none,
+  }
+
+  expect options.load() == Load { operations: 1_000_000, fill: 90, batch: 32, seed: 1 }
 }
 
 test "a number that's out of range is refused" with scenarios {
@@ -157,5 +170,173 @@ test "a seed keeps giving the same choices" with scenarios {
     report = run_command("--workers 3 --slots 140 --fill 10 --operations 300 {batch}").stdout
     expect figure(report, "allocations") == "459"
     expect figure(report, "second frees, all refused") == "11"
+  })
+}
+
+test "a trace in a file gives a report with no timings" with scenarios {
+  trace = """
+    0 out 1 a
+    0 out 1 b
+    1 out 2 a
+    0 out 1 c
+    0 out 2 b
+    0 out 1 d
+    1 in 1 b
+    0 in 2 a
+    1 out 1 d
+    1 exit 2
+
+    """
+
+  expected = """
+    Device
+      slots                                       14
+      clusters                                     4
+      stripes                                      2
+      workers                                      2
+
+    Trace
+      events                                      10
+      ordinary pages out                           6
+      refused, as the device was full              0
+      huge pages out                               0
+      refused, with no whole cluster               0
+      slots freed                                  3
+      other events refused                         1
+
+    Contention
+      allocations served locally                   3    50.0%
+      shared locks taken                          11
+
+    Clusters moved
+      drawn wholly free                            3
+      drawn partly used                            0
+      recalls under pressure                       0
+      given back in recalls                        0
+
+    Slots at the end
+      allocated                                    3    21.4%
+      cached                                       7    50.0%
+      free                                         4    28.6%
+
+    Fragmentation
+      wholly free clusters                         1
+      partly used clusters                         1
+      full clusters                                0
+      cached clusters                              2
+      runs of unallocated slots                    3
+      longest run                                  5
+      free slots that are scattered            50.0%
+
+    Slots lost to partial clusters
+      in caches                                    7    50.0%
+      in the pool                                  2    14.3%
+      in all                                       9    64.3%
+
+    """
+
+  with_tool(() => {
+    write_file("day.trace", trace)
+    result = run_command("--replay day.trace --workers 2 --slots 14 --cluster-size 4")
+    expect result == CommandResult { stdout: expected }
+  })
+}
+
+// Huge pages come from the pool and from caches, and are refused while each cluster has a page.
+const huge_trace = """
+  0 out 1 a
+  1 out 1 b
+  2 out 1 c
+  0 huge 2 H
+  0 in 2 H
+  0 in 1 c
+  0 in 1 b
+  0 huge 2 H
+  2 out 1 d
+  0 huge 2 I
+  2 in 1 d
+  1 in 1 a
+  2 huge 2 I
+  1 huge 2 J
+  1 in 2 H
+
+  """
+
+test "huge pages are counted apart from ordinary ones, and are neither draws nor recalls"
+    with scenarios {
+  with_tool(() => {
+    result = run_command("--replay - --workers 3 --slots 12 --cluster-size 4", input: huge_trace)
+    expect result.exit_code == 0
+    for (label, count) in [
+      ("events", "15"),
+      ("ordinary pages out", "4"),
+      ("refused, as the device was full", "0"),
+      ("huge pages out", "3"),
+      ("refused, with no whole cluster", "2"),
+      ("slots freed", "8"),
+      ("other events refused", "1"),
+      ("drawn wholly free", "3"),
+      ("drawn partly used", "0"),
+      ("recalls under pressure", "0"),
+      ("given back in recalls", "0"),
+      ("allocated", "8"),
+      ("cached", "0"),
+      ("free", "4"),
+      ("wholly free clusters", "1"),
+      ("full clusters", "2"),
+    ] {
+      expect figure(result.stdout, label) == count
+    }
+  })
+}
+
+test "a trace with no events leaves the device free" with scenarios {
+  with_tool(() => {
+    result = run_command("--replay - --slots 8 --stripes 3", input: each("", "\n# nothing\n \t\n"))
+    expect result.exit_code == 0 and figure(result.stdout, "stripes") == "3"
+    expect figure(result.stdout, "events") == "0" and figure(result.stdout, "free") == "8"
+  })
+}
+
+test "the random load's options can't be given with a trace, even at their defaults"
+    with scenarios {
+  option = each("--seed 1", "--operations 1000000", "--operations 0", "--fill 90", "--batch 32")
+  with_tool(() => {
+    result = run_command("--replay - {option}", input: "0 out 1 a\n")
+    expect result.exit_code == 2 and result.stdout == ""
+    expect result.stderr.contains("{option.cut(' ').0} can't be given with --replay")
+  })
+}
+
+test "a bad line is named, with no report, and the exit code is 2" with scenarios {
+  (line, message) = each(
+    ("0 exit 1 a", "expected WORKER out|huge|in PROCESS PAGE, or WORKER exit PROCESS"),
+    ("2 out 1 b", "the worker has to be a number from 0 to 1"),
+    ("0 in 4294967296 a", "the process has to be a number from 0 to 4294967295"),
+  )
+
+  with_tool(() => {
+    input = "0 out 1 a\n{line}\n"
+    expect run_command("--replay - --workers 2 --slots 8 --cluster-size 4", input: input)
+      == CommandResult { exit_code: 2, stderr: "swapsim: line 2: {message}\n" }
+  })
+}
+
+test "a trace that can't be read exits with 2" with scenarios {
+  with_tool(() => {
+    write_file("folder/day.trace", "")
+    name = each("missing.trace", "folder")
+    result = run_command("--replay {name} --slots 8")
+    expect result.exit_code == 2 and result.stdout == "" and result.stderr.contains(name)
+  })
+}
+
+test "a replay that fails its audit has no report, and the exit code is 1" with scenarios {
+  with_tool(() => {
+    Shards.allocate_cached.answer_next(some(0))  // The device has no record of this.
+    expect run_command("--replay - --slots 8", input: "0 out 1 a\n") == CommandResult {
+      exit_code: 1,
+      stderr: "swapsim: a rule was broken: the device and the workers disagree on who holds slot 0\n",
+    }
   })
 }

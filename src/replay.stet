@@ -1,10 +1,12 @@
 // Runs a trace's events on the manager, one at a time.
+import io
 import ./cluster { Caller }
 import ./layout { Slot, Span }
 import ./pages { Pages }
+import ./shards { Shards }
 import ./snapshot { Fault, Snapshot }
 import ./swap { Swap, Worker }
-import ./trace { Event }
+import ./trace { Event, Problem }
 import ./traffic { Traffic }
 
 pub type Answer =
@@ -53,6 +55,23 @@ fn Tally.count(edit self, answer: Answer) {
 }
 
 pub data Outcome { tally: Tally, traffic: Traffic, snapshot: Snapshot }
+
+// Lines are numbered from 1.
+pub data BadLine { number: Int, problem: Problem }
+
+// Runs the trace on a new device, and fails if the manager is seen to break a rule.
+pub fn run(swap: Swap, take input: io.Reader) -> Outcome {
+  with Shards = swap.new_shards() {
+    var replay = Replay(swap), number = 0
+    while input.read_line() is some(line) {
+      number += 1
+      parsed = trace.parse(line, swap.workers) catch problem { fail BadLine { number, problem } }
+      if parsed is some(event) { _ = replay.apply(event) }
+    }
+
+    replay.finish()
+  }
+}
 
 type Replay { swap: Swap, workers: List<Worker>, pages: Pages, tally: Tally = Tally {} }
 

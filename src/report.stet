@@ -1,18 +1,36 @@
 // The text that the program prints after a run.
 import ./fragmentation { Fragmentation }
 import ./load { Load, Outcome, Tally }
-import ./snapshot { Totals }
+import ./replay
+import ./snapshot { Snapshot, Totals }
 import ./swap { Swap }
 import ./traffic { Locks, Traffic, long_wait }
 
 pub fn text(swap: Swap, load: Load, outcome: Outcome) -> Text {
-  totals = outcome.snapshot.totals()
-  scatter = fragmentation.measure(outcome.snapshot)
   [
     device_section(swap),
     load_section(load, outcome.tally, outcome.elapsed),
-    contention_section(outcome.traffic, outcome.tally),
+    contention_section(outcome.traffic, outcome.tally.allocated) + wait_rows(outcome.traffic),
     draws_section(outcome.traffic),
+    end_sections(swap, outcome.snapshot),
+  ].join("\n")
+}
+
+// This has no timings, so that a trace always gives the same report.
+pub fn replay_text(swap: Swap, outcome: replay.Outcome) -> Text {
+  [
+    device_section(swap),
+    trace_section(outcome.tally),
+    contention_section(outcome.traffic, outcome.tally.ordinary_out),
+    draws_section(outcome.traffic),
+    end_sections(swap, outcome.snapshot),
+  ].join("\n")
+}
+
+fn end_sections(swap: Swap, snapshot: Snapshot) -> Text {
+  totals = snapshot.totals()
+  scatter = fragmentation.measure(snapshot)
+  [
     slots_section(totals, swap.layout.slots),
     fragmentation_section(scatter, totals),
     losses_section(scatter, totals, swap.layout.slots),
@@ -39,13 +57,27 @@ fn load_section(load: Load, tally: Tally, elapsed: Duration) -> Text {
     + line("million operations a second", ratio(F64(operations), elapsed.micros(), places: 1))
 }
 
-fn contention_section(traffic: Traffic, tally: Tally) -> Text {
+fn trace_section(tally: replay.Tally) -> Text {
+  "Trace\n"
+    + row("events", tally.events)
+    + row("ordinary pages out", tally.ordinary_out)
+    + row("refused, as the device was full", tally.device_full)
+    + row("huge pages out", tally.huge_out)
+    + row("refused, with no whole cluster", tally.no_whole_cluster)
+    + row("slots freed", tally.slots_freed)
+    + row("other events refused", tally.other_refusals)
+}
+
+fn contention_section(traffic: Traffic, allocations: Int) -> Text {
+  "Contention\n"
+    + share_row("allocations served locally", traffic.local_allocations, allocations)
+    + row("shared locks taken", traffic.shared_locks.taken)
+}
+
+fn wait_rows(traffic: Traffic) -> Text {
   shared = traffic.shared_locks
   own = traffic.own_locks
-  "Contention\n"
-    + share_row("allocations served locally", traffic.local_allocations, tally.allocated)
-    + row("shared locks taken", shared.taken)
-    + row("shared locks timed", shared.timed)
+  row("shared locks timed", shared.timed)
     + share_row("waits of {long_wait.micros()} us or more", shared.long_waits, shared.timed)
     + line("mean wait in ns", mean_wait_ns(shared))
     + row("own cache locks timed", own.timed)

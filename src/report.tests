@@ -81,6 +81,40 @@ test "each figure goes in its own row" {
     """
 }
 
+test "a replay's counts go in their own rows, and only its ordinary pages can be served locally" {
+  swap = Swap { layout: Layout { slots: 4, cluster_size: 4, stripes: 1 }, workers: 1 }
+  outcome = replay.Outcome {
+    tally: replay.Tally {
+      events: 1000,
+      ordinary_out: 200,
+      device_full: 3,
+      huge_out: 40,
+      no_whole_cluster: 5,
+      slots_freed: 360,
+      other_refusals: 7,
+    },
+    traffic: Traffic { local_allocations: 150, shared_locks: Locks { taken: 850, timed: 50 } },
+    snapshot: Snapshot { clusters: [view(0, "....", :pooled(:wholly_free))] },
+  }
+
+  expect replay_text(swap, outcome).lines()[6..20] == [
+    "Trace",
+    "  events                                   1,000",
+    "  ordinary pages out                         200",
+    "  refused, as the device was full              3",
+    "  huge pages out                              40",
+    "  refused, with no whole cluster               5",
+    "  slots freed                                360",
+    "  other events refused                         7",
+    "",
+    "Contention",
+    "  allocations served locally                 150    75.0%",
+    "  shared locks taken                         850",
+    "",
+    "Clusters moved",
+  ]
+}
+
 test "each kind of cluster is counted in its own row" {
   scatter = Fragmentation { wholly_free: 1, partly_used: 2, full: 3, cached: 4 }
   expect fragmentation_section(scatter, Totals {}).lines()[1..5] == [
