@@ -2,7 +2,7 @@ import cli
 import io
 import ./layout { Count, Layout }
 import ./load { Load, Positive, fits_share }
-import ./replay { BadLine }
+import ./replay { BadLine, LostAnswers }
 import ./report
 import ./shards { Shards }
 import ./snapshot { Fault }
@@ -39,22 +39,24 @@ const default_seed = 1
 
 // Drives a simulated swap device from many threads or a trace, and reports how it coped.
 data Options {
-  workers: ShardCount = 4,    // threads, each with a cache of its own
-  slots: Count = 262_144,     // slots on the device
+  workers: ShardCount = 4,  // threads, each with a cache of its own
+  slots: Count = 262_144,  // slots on the device
   cluster_size: Count = 256,  // slots in a cluster
-  stripes: ShardCount?,       // locks in the pool (by default one a worker, up to 16)
-  operations: Size?,          // allocations and frees for each worker (by default 1000000)
-  fill: Positive?,            // percent of the device that the workers try to hold (by default 90)
-  batch: Positive?,           // most slots in a batch (by default a worker's share, up to 32)
-  seed: Int?,                 // seed for the workers' random choices (by default 1)
-  replay: cli.FileOrDash?,    // a trace to run instead of the random load, or - for standard input
+  stripes: ShardCount?,  // locks in the pool (by default one a worker, up to 16)
+  operations: Size?,  // allocations and frees for each worker (by default 1000000)
+  fill: Positive?,  // percent of the device that the workers try to hold (by default 90)
+  batch: Positive?,  // most slots in a batch (by default a worker's share, up to 32)
+  seed: Int?,  // seed for the workers' random choices (by default 1)
+  replay: cli.FileOrDash?,  // a trace to run instead of the random load, or - for standard input
+  answers: Bool,  // print the answer to each of the trace's events instead of the report
 }
   where workers + stripe_count(stripes, workers) <= most_shards,
     "--workers and --stripes (up to 16 by default) can't add up to more than 256",
     replay is none or operations is none, "--operations can't be given with --replay",
     replay is none or fill is none, "--fill can't be given with --replay",
     replay is none or batch is none, "--batch can't be given with --replay",
-    replay is none or seed is none, "--seed can't be given with --replay"
+    replay is none or seed is none, "--seed can't be given with --replay",
+    replay is not none or not answers, "--answers needs --replay"
 
 Options is cli.Cli
 
@@ -105,7 +107,11 @@ fn Options.load(self) -> Load {
 
 fn main() -> u8 {
   // A report is only written for a run that passed its checks, and one that didn't exits with 1.
-  claim before io.write_stdout(_) { load.run returned _ or replay.run returned _ }
+  // Nothing else is written but a replay's answers, and those only if they're asked for.
+  claim before io.write_stdout(_) {
+    load.run returned _ or replay.run returned _ or replay.run(prints_answers: true) called
+  }
+
   claim (result == 1) == (load.run failed _ or replay.run failed Fault(_))
 
   // The run has the batch that the command line gave, if it gave one.
@@ -116,7 +122,9 @@ fn main() -> u8 {
   }
 
   options = cli.read<Options>("swapsim") catch e { return cli.report(e) }
-  if options.replay is some(file) { return run_replay(options.swap(), file.path()) }
+  if options.replay is some(file) {
+    return run_replay(options.swap(), file.path(), options.answers)
+  }
 
   demand = options.load() catch e { return cli.report(e) }
   run_load(options.swap(), demand)
@@ -130,16 +138,17 @@ fn run_load(swap: Swap, demand: Load) -> u8 {
 }
 
 // Reads standard input if there's no path.
-fn run_replay(swap: Swap, path: Path?) -> u8 {
-  outcome = replay.run(swap, io.reader_or_stdin(path)) catch e {
+fn run_replay(swap: Swap, path: Path?, prints_answers: Bool) -> u8 {
+  outcome = replay.run(swap, io.reader_or_stdin(path), prints_answers) catch e {
     return match e {
       Fault(fault) => report_fault(fault)
       BadLine(bad) => io.report(2, "swapsim: line {bad.number}: {bad.problem}")
       io.Error(reason) => io.report(2, "swapsim: the trace can't be read: {reason}")
+      LostAnswers(lost) => io.report(3, "swapsim: the answers are incomplete: {lost.cause}")
     }
   }
 
-  write_report(report.replay_text(swap, outcome))
+  if prints_answers { 0 } else { write_report(report.replay_text(swap, outcome)) }
 }
 
 fn report_fault(fault: Fault) -> u8 { io.report(1, "swapsim: a rule was broken: {fault}") }

@@ -74,6 +74,7 @@ test "the random load has its defaults" {
     batch: none,
     seed: none,
     replay: none,
+    answers: false,
   }
 
   expect options.load() == Load { operations: 1_000_000, fill: 90, batch: 32, seed: 1 }
@@ -338,5 +339,144 @@ test "a replay that fails its audit has no report, and the exit code is 1" with 
       exit_code: 1,
       stderr: "swapsim: a rule was broken: the device and the workers disagree on who holds slot 0\n",
     }
+  })
+}
+
+fn expect_printed(device: Str, input: Str, answers: Str) {
+  with_tool(() => {
+    result = run_command("--replay - --answers {device}", input: input)
+    expect result == CommandResult { stdout: answers }
+  })
+}
+
+// Each line of a trace comes with the answer to it.
+fn expect_answers(device: Str, lines: [(Str, Str)]) {
+  var input = "", answers = ""
+  for index, (line, answer) in lines {
+    input.add("{line}\n")
+    answers.add("{index + 1}: {answer}\n")
+  }
+
+  expect_printed(device, input, answers)
+}
+
+test "each answer has its line's number, and each process has its own pages" with scenarios {
+  input = """
+    # worker event process page
+    0 out 7 a
+    1 out 7 b
+
+    0\tout  4294967295 a
+    1 out 7 a
+    1 huge 7 a
+    1 in 7 a
+    1 in 7 a
+    0 in 8 b
+    0 out 7 a
+    1 exit 7
+    1 exit 7
+    0 in 4294967295 a
+    """
+
+  expect_printed("--workers 2 --slots 16 --cluster-size 4", input, """
+    2: slot 0
+    3: slot 4
+    5: slot 1
+    6: refused: already out
+    7: refused: already out
+    8: freed 1
+    9: refused: not out
+    10: refused: not out
+    11: slot 0
+    12: freed 2
+    13: freed 0
+    14: freed 1
+
+    """)
+}
+
+test "a huge page passes over the short cluster, and is freed whole" with scenarios {
+  expect_answers("--workers 2 --slots 14 --cluster-size 4", [
+    ("0 out 1 a", "slot 0"),
+    ("1 huge 1 H", "slots 4-7"),
+    ("1 huge 2 H", "slots 8-11"),
+    ("1 huge 2 I", "refused: no whole cluster"),
+    ("0 out 1 b", "slot 1"),
+    ("1 out 2 a", "slot 12"),
+    ("0 in 1 H", "freed 4"),
+    ("0 huge 2 I", "slots 4-7"),
+    ("1 exit 2", "freed 9"),
+  ])
+}
+
+test "a huge page takes an unused cluster from the lowest-numbered cache" with scenarios {
+  expect_printed("--workers 3 --slots 12 --cluster-size 4", huge_trace, """
+    1: slot 0
+    2: slot 4
+    3: slot 8
+    4: refused: no whole cluster
+    5: refused: not out
+    6: freed 1
+    7: freed 1
+    8: slots 4-7
+    9: slot 8
+    10: refused: no whole cluster
+    11: freed 1
+    12: freed 1
+    13: slots 0-3
+    14: slots 8-11
+    15: freed 4
+
+    """)
+}
+
+test "a full device refuses a page, and an exit makes room for a huge one" with scenarios {
+  expect_answers("--workers 2 --slots 4 --cluster-size 2", [
+    ("0 out 1 a", "slot 0"),
+    ("1 out 1 b", "slot 2"),
+    ("0 out 1 c", "slot 1"),
+    ("0 out 1 d", "slot 3"),
+    ("1 out 1 e", "refused: device full"),
+    ("1 in 1 e", "refused: not out"),
+    ("1 in 1 a", "freed 1"),
+    ("1 out 1 e", "slot 0"),
+    ("0 exit 1", "freed 4"),
+    ("0 huge 1 e", "slots 2-3"),
+  ])
+}
+
+test "lines may end with CR LF, after a byte-order mark" with scenarios {
+  expect_printed(
+    "--slots 8",
+    "\u{feff}0 out 1 a\r\n\r\n0 in 1 a\n0 exit 1\r\n",
+    "1: slot 0\n3: freed 1\n4: freed 0\n",
+  )
+}
+
+test "the answers before a bad line are still printed" with scenarios {
+  with_tool(() => {
+    input = "0 out 1 a\n# There are only workers 0 and 1.\n2 out 1 b\n0 out 1 c\n"
+    result =
+      run_command("--replay - --workers 2 --slots 8 --cluster-size 4 --answers", input: input)
+    expect result.exit_code == 2 and result.stdout == "1: slot 0\n"
+    expect result.stderr.contains("line 3")
+  })
+}
+
+test "a broken rule exits with 1 after the answers, in an event or in the audit" with scenarios {
+  with_tool(() => {
+    Shards.allocate_cached.answer_next(some(0))  // The device has no record of this.
+    input = "0 out 1 a\n" + each("", "0 in 1 a\n")
+    result = run_command("--replay - --slots 8 --answers", input: input)
+    expect result.exit_code == 1 and result.stdout == "1: slot 0\n"
+    expect result.stderr.contains("who holds slot 0")
+  })
+}
+
+test "answers can't be asked for without a trace" with scenarios {
+  with_tool(() => {
+    result = run_command("--answers --slots 8 --operations 1")
+    expect result.exit_code == 2 and result.stdout == ""
+    expect result.stderr.contains("--answers needs --replay")
   })
 }

@@ -59,18 +59,40 @@ pub data Outcome { tally: Tally, traffic: Traffic, snapshot: Snapshot }
 // Lines are numbered from 1.
 pub data BadLine { number: Int, problem: Problem }
 
+pub data LostAnswers { cause: io.Error }
+
 // Runs the trace on a new device, and fails if the manager is seen to break a rule.
-pub fn run(swap: Swap, take input: io.Reader) -> Outcome {
+pub fn run(swap: Swap, take input: io.Reader, prints_answers: Bool) -> Outcome {
   with Shards = swap.new_shards() {
-    var replay = Replay(swap), number = 0
+    var replay = Replay(swap), number = 0, answers = ""
     while input.read_line() is some(line) {
       number += 1
-      parsed = trace.parse(line, swap.workers) catch problem { fail BadLine { number, problem } }
-      if parsed is some(event) { _ = replay.apply(event) }
+      parsed = trace.parse(line, swap.workers) catch problem {
+        write_answers(edit answers)
+        fail BadLine { number, problem }
+      }
+
+      if parsed is some(event) {
+        answer = replay.apply(event) catch fault {
+          write_answers(edit answers)
+          fail fault
+        }
+
+        if prints_answers { answers.add("{number}: {answer}\n") }
+      }
+
+      // Answers are only gathered until the next read, which may wait, fail or find the end.
+      if not input.buffered().has('\n') { write_answers(edit answers) }
     }
 
     replay.finish()
   }
+}
+
+fn write_answers(edit answers: Text) {
+  if answers.is_empty() { return }
+  io.write_stdout(answers) catch cause { fail LostAnswers { cause } }
+  answers.clear()
 }
 
 type Replay { swap: Swap, workers: List<Worker>, pages: Pages, tally: Tally = Tally {} }
