@@ -47,7 +47,7 @@ data Options {
   fill: Positive?,  // percent of the device that the workers try to hold (by default 90)
   batch: Positive?,  // most slots in a batch (by default a worker's share, up to 32)
   seed: Int?,  // seed for the workers' random choices (by default 1)
-  replay: cli.FileOrDash?,  // a trace to run instead of the random load, or - for standard input
+  replay: cli.FileOrDash?,  // a paging trace to run instead of the random load
   answers: Bool,  // print the answer to each of the trace's events instead of the report
 }
   where workers + stripe_count(stripes, workers) <= most_shards,
