@@ -48,6 +48,8 @@ pub fn Cluster.usage(self) -> Usage {
 
 // Whether a huge page of `size` slots could have this cluster. The device's last may be too short.
 pub fn Cluster.suits_huge(self, size: Count) -> Bool {
+  claim result == (@holders.size == size and every holder in @holders { holder is none })
+
   @holders.size == size and @usage() is :wholly_free
 }
 
@@ -70,6 +72,8 @@ pub fn Cluster.allocate(edit self, caller: Caller) -> Slot? {
 
 pub fn Cluster.allocate_all(edit self, caller: Caller) {
   require @usage() is :wholly_free
+  claim @first == old @first and @holders.size == old @holders.size
+  claim every holder in @holders { holder == caller }
 
   @holders.fill(caller)
   @vacant.clear()

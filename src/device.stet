@@ -3,10 +3,10 @@
 part counting
 
 import ./cluster { Caller, Cluster, Freeing }
-import ./layout { Count, Slot, Span }
+import ./layout { Count, Slot, Span, fitting_span_is_aligned }
 import ./shards { Loan, Shard, Shards }
 import ./snapshot { ClusterView }
-import ./stripe { Entry, Lookup, Want, is_full, is_wanted }
+import ./stripe { Entry, Lookup, Want, is_full, is_wanted, is_whole }
 import ./swap { Swap }
 
 pub data Device { swap: Swap, shards: List<Shard> }
@@ -40,10 +40,13 @@ pub Device is Shards {
 
   fn drain(edit self, key: Int) -> Cluster? { @shards[key].drain(key) }
   fn loan(self, key: Int) -> Loan? { @shards[key].loan(key) }
-  fn unused_cached(self, key: Int, size: Count) -> Slot? { @shards[key].unused_cached(key, size) }
 
   fn allocate_cached(edit self, key: Int, caller: Caller) -> Slot? {
     @shards[key].allocate_cached(key, caller)
+  }
+
+  fn allocate_huge_cached(edit self, key: Int, size: Count, caller: Caller) -> Span? {
+    @shards[key].allocate_huge_cached(key, size, caller)
   }
 
   fn free_cached(edit self, key: Int, caller: Caller, slot: Slot) -> Freeing? {
@@ -80,6 +83,22 @@ spec fn Device.cluster_of(self, entry: Entry) -> Cluster? {
 pub spec fn Device.holder_of(self, slot: Slot) -> Caller? {
   cluster = try @cluster_of(try @entry_for(slot))
   try cluster.holders.get(slot - cluster.first)
+}
+
+// Whether a full-sized cluster starts at this slot, and nobody holds any of its slots.
+pub spec fn Device.is_unused_cluster(self, first: Slot) -> Bool {
+  size = @swap.layout.cluster_size
+  first % size == 0 and first + size <= @swap.layout.slots and every slot in 0..@swap.layout.slots {
+    if first <= slot < first + size { @holder_of(slot) is none }
+  }
+}
+
+pub spec fn Device.pools_whole(self, stripe: Int) -> Bool {
+  any entry in @entries_in(stripe) { is_whole(entry, @swap.layout.cluster_size) }
+}
+
+pub spec fn Device.caches_whole(self, worker: Int) -> Bool {
+  @cached_by(worker) is some(cluster) and is_whole(:pooled(cluster), @swap.layout.cluster_size)
 }
 
 pub spec fn Device.is_sound(self) -> Bool {
@@ -157,6 +176,47 @@ pub proof fn nothing_to_lend_leaves_no_slot(device: Device, slot: Slot) {
   }
 
   claim device.holder_of(slot) is not none
+}
+
+// This is what `Worker.huge_from_anywhere` finds, if it refuses.
+pub proof fn nothing_whole_leaves_no_cluster(device: Device, first: Slot) {
+  require device.is_sound()
+  require every stripe in 0..device.swap.layout.stripes { not device.pools_whole(stripe) }
+  require every worker in 0..device.swap.workers { not device.caches_whole(worker) }
+  claim not device.is_unused_cluster(first)
+
+  spec layout = device.swap.layout
+  if device.is_unused_cluster(first)
+      and device.entry_for(first) is some(entry)
+      and device.cluster_of(entry) is some(cluster) {
+    spec home = layout.home_of(first)
+    fitting_span_is_aligned(layout, home.stripe, home.index, cluster.first, cluster.holders.size)
+    prove covers(cluster, first)
+    prove cluster.first == first
+    prove every offset, holder in cluster.holders { holder is none } by {
+      prove layout.is_home(first + offset, home.stripe, home.index)
+      prove device.holder_of(first + offset) == holder
+    }
+
+    prove not device.pools_whole(home.stripe)
+    prove if entry is :lent(worker) { not device.caches_whole(worker) }
+  }
+}
+
+// A full-sized cluster that nobody holds any of is what a huge page is meant to get.
+pub proof fn whole_entry_is_unused(device: Device, stripe: Int, index: Int) {
+  require device.is_sound(), 0 <= stripe < device.swap.layout.stripes
+  require 0 <= index < device.entries_in(stripe).size
+
+  spec entry = device.entries_in(stripe)[index]
+  claim if device.cluster_of(entry) is some(cluster)
+      and is_whole(:pooled(cluster), device.swap.layout.cluster_size) {
+    device.is_unused_cluster(cluster.first)
+  }
+
+  if device.cluster_of(entry) is some(cluster) {
+    fitting_span_is_aligned(device.swap.layout, stripe, index, cluster.first, cluster.holders.size)
+  }
 }
 
 // How many of the shard's clusters have this slot.

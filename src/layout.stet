@@ -70,3 +70,27 @@ proof fn numbered_span_fits(layout: Layout, stripe: Int, index: Int) {
   spec first = (stripe + index * layout.stripes) * layout.cluster_size
   claim layout.fits(stripe, index, first, min(layout.cluster_size, layout.slots - first))
 }
+
+// A cluster that fits a home starts at a multiple of the cluster size, and is only short at the
+// device's end.
+pub proof fn fitting_span_is_aligned(
+  layout: Layout,
+  stripe: Int,
+  index: Int,
+  first: Slot,
+  size: Int,
+) {
+  require size >= 1, layout.fits(stripe, index, first, size)
+  claim first % layout.cluster_size == 0
+  claim size == min(layout.cluster_size, layout.slots - first)
+
+  prove layout.is_home(first, stripe, index)
+
+  numbered_span_fits(layout, stripe, index)
+  spec start = (stripe + index * layout.stripes) * layout.cluster_size
+  spec end = start + min(layout.cluster_size, layout.slots - start)
+  prove start <= first < end
+  prove layout.is_home(start, stripe, index) and layout.is_home(end - 1, stripe, index)
+  prove first == start
+  prove not layout.is_home(end, stripe, index)
+}

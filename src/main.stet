@@ -14,12 +14,12 @@ claim never uses Shards except [
   Worker.draw,
   Swap.send_home,
   Swap.huge_from_stripe,
+  Swap.huge_from_cache,
   Shards.free_cached,
   Worker.free_pooled,
   Shards.can_lend,
   Shards.full_stamp,
   Shards.loan,
-  Shards.unused_cached,
   Shards.view_pooled,
   Shards.view_cached,
 ]
@@ -108,8 +108,11 @@ fn Options.load(self) -> Load {
 fn main() -> u8 {
   // A report is only written for a run that passed its checks, and one that didn't exits with 1.
   // Nothing else is written but a replay's answers, and those only if they're asked for.
+  claim before write_report(_) { load.run returned _ or replay.run returned _ }
   claim before io.write_stdout(_) {
-    load.run returned _ or replay.run returned _ or replay.run(prints_answers: true) called
+    load.run returned _
+      or replay.run returned _
+      or any cli.read<Options>(_, _, _, _, _) returned options { options.answers }
   }
 
   claim (result == 1) == (load.run failed _ or replay.run failed Fault(_))

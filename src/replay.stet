@@ -63,9 +63,14 @@ pub data LostAnswers { cause: io.Error }
 
 // Runs the trace on a new device, and fails if the manager is seen to break a rule.
 pub fn run(swap: Swap, take input: io.Reader, prints_answers: Bool) -> Outcome {
+  claim if succeeds { result.snapshot.find_fault(swap.layout.slots) is none }
+  claim if not prints_answers { io.write_stdout never called }
+
   with Shards = swap.new_shards() {
     var replay = Replay(swap), number = 0, answers = ""
     while input.read_line() is some(line) {
+      invariant prints_answers or answers.is_empty()
+
       number += 1
       parsed = trace.parse(line, swap.workers) catch problem {
         write_answers(edit answers)
@@ -113,6 +118,21 @@ fn Replay.apply(edit self, event: Event) -> Answer {
 }
 
 fn perform(edit worker: Worker, edit pages: Pages, event: Event) -> Answer {
+  // An event is refused for its page's name exactly when it should be, and then changes nothing.
+  claim if succeeds {
+    (result is :already_out)
+        == (event.action is :out(page) | :huge(page) and (old pages).has(event.process, page))
+      and (result is :not_out)
+        == (event.action is :page_in(page) and not (old pages).has(event.process, page))
+  }
+
+  claim if succeeds and result is :already_out | :not_out {
+    identical(pages, old pages)
+      and not Worker.allocate called
+      and not Worker.allocate_huge called
+      and not Worker.free called
+  }
+
   process = event.process
   match event.action {
     :out(page) | :huge(page) if pages.has(process, page) => :already_out

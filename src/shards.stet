@@ -24,8 +24,8 @@ pub locked port Shards = Shard {
   fill,
   drain,
   loan,
-  unused_cached,
   allocate_cached,
+  allocate_huge_cached,
   free_cached,
   view_cached,
 }
@@ -86,15 +86,17 @@ pub fn Shard.loan(self, _key: Int) -> Loan? {
   Loan { first: cached.cluster.first, drawn_as: cached.drawn_as }
 }
 
-// Returns the first slot of the cached cluster, if that has this size and no slot allocated.
-pub fn Shard.unused_cached(self, _key: Int, size: Count) -> Slot? {
-  cluster = (try @as_cache()).cluster
-  if cluster.suits_huge(size) { cluster.first } else { none }
-}
-
 pub fn Shard.allocate_cached(edit self, _key: Int, caller: Caller) -> Slot? {
   edit cached = @as_cache() else return none
   cached.cluster.allocate(caller)
+}
+
+pub fn Shard.allocate_huge_cached(edit self, _key: Int, size: Count, caller: Caller) -> Span? {
+  edit cached = @as_cache() else return none
+  if not cached.cluster.suits_huge(size) { return none }
+
+  cached.cluster.allocate_all(caller)
+  Span { first: cached.cluster.first, size }
 }
 
 // Returns none if the slot's cluster isn't in this cache.

@@ -4,8 +4,8 @@
 // - That each step really holds the locks of all the shards that it uses is only tested.
 part of swap
 
-import ./device { Device }
-import ./stripe { is_wanted }
+import ./device { Device, whole_entry_is_unused }
+import ./stripe { is_wanted, is_whole }
 
 // Whether every slot but `changed` has the holder that it had.
 spec fn keeps_holders(before: Device, after: Device, changed: Slot?) -> Bool {
@@ -23,6 +23,23 @@ spec fn follows_allocation(before: Device, after: Device, caller: Caller, answer
         and after.holder_of(slot) == caller
     } else {
       identical(after, before)
+    }
+}
+
+// A huge page gets just the slots of one full-sized cluster, which had no holders, or nothing
+// changes.
+spec fn follows_huge(before: Device, after: Device, caller: Caller, answer: Span?) -> Bool {
+  layout = before.swap.layout
+  span = answer else return identical(after, before)
+  after.swap == before.swap
+    and span.size == layout.cluster_size
+    and before.is_unused_cluster(span.first)
+    and every slot in 0..layout.slots {
+      if span.first <= slot < span.first + span.size {
+        after.holder_of(slot) == caller
+      } else {
+        after.holder_of(slot) == before.holder_of(slot)
+      }
     }
 }
 
@@ -96,6 +113,49 @@ pub fn send_home_step(edit device: Device, worker: Size) {
 
   swap = device.swap
   with Shards = edit device { swap.send_home(worker) }
+}
+
+pub fn huge_from_stripe_step(edit device: Device, stripe: Size, caller: Caller) -> Span? {
+  proved require device.is_sound() and stripe < device.swap.layout.stripes
+  claim device.is_sound()
+  claim follows_huge(old device, device, caller, result)
+  claim (result is not none) == (old device).pools_whole(stripe)
+  claim every worker in 0..device.swap.workers {
+    identical(device.cached_by(worker), (old device).cached_by(worker))
+  }
+
+  prove every index, entry in device.entries_in(stripe) {
+    if entry is :pooled(cluster) and is_whole(entry, device.swap.layout.cluster_size) {
+      device.is_unused_cluster(cluster.first)
+    }
+  } by {
+    whole_entry_is_unused(device, stripe, index)
+  }
+
+  swap = device.swap
+  with Shards = edit device { swap.huge_from_stripe(stripe, caller) }
+}
+
+pub fn huge_from_cache_step(edit device: Device, worker: Size, caller: Caller) -> Span? {
+  proved require device.is_sound() and worker < device.swap.workers
+  claim device.is_sound()
+  claim follows_huge(old device, device, caller, result)
+  claim (result is not none) == (old device).caches_whole(worker)
+  claim every other in 0..device.swap.workers {
+    other == worker or identical(device.cached_by(other), (old device).cached_by(other))
+  }
+
+  prove if device.caches_whole(worker) and device.cached_by(worker) is some(cluster) {
+    device.is_unused_cluster(cluster.first)
+  } by {
+    if device.cached_by(worker) is some(cluster) {
+      spec home = device.swap.layout.home_of(cluster.first)
+      whole_entry_is_unused(device, home.stripe, home.index)
+    }
+  }
+
+  swap = device.swap
+  with Shards = edit device { swap.huge_from_cache(worker, caller) }
 }
 
 pub fn free_cached_step(edit device: Device, worker: Size, caller: Caller, slot: Slot) -> Freeing? {

@@ -49,6 +49,10 @@ pub spec fn is_wanted(entry: Entry, want: Want) -> Bool {
   }
 }
 
+pub spec fn is_whole(entry: Entry, size: Int) -> Bool {
+  is_wholly_free(entry) and entry is :pooled(cluster) and cluster.holders.size == size
+}
+
 // Whether none of the clusters is lent, and every one of their slots is held.
 pub spec fn is_full(entries: [Entry]) -> Bool {
   every entry in entries {
@@ -144,6 +148,21 @@ pub fn Stripe.take_back(edit self, index: Size, take cluster: Cluster) {
 
 // Allocates all of the wholly free cluster of this size that would be lent first. It stays here.
 pub fn Stripe.allocate_huge(edit self, size: Count, caller: Caller) -> Span? {
+  claim (result is not none) == any entry in old @entries { is_whole(entry, size) }
+  claim if result is none { identical(self, old self) }
+  claim if result is some(span) {
+    span.size == size and any i in 0..@entries.size {
+      is_whole((old @entries)[i], size)
+        and (old @entries)[i] is :pooled(was)
+        and @entries[i] is :pooled(now)
+        and was.first == span.first
+        and now.first == span.first
+        and now.holders.size == size
+        and every holder in now.holders { holder == caller }
+        and same_except(old @entries, @entries, i)
+    }
+  }
+
   index = try @find_huge(size)
   :pooled(cluster) = edit @entries[index] else panic("a listed cluster is lent")
   cluster.allocate_all(caller)
@@ -153,6 +172,11 @@ pub fn Stripe.allocate_huge(edit self, size: Count, caller: Caller) -> Span? {
 
 // A device has only one short cluster, so this looks at two at most.
 fn Stripe.find_huge(self, size: Count) -> Size? {
+  claim match result {
+    some(index) => index < @entries.size and is_whole(@entries[index], size)
+    none => every entry in @entries { not is_whole(entry, size) }
+  }
+
   for position in reverse 0..@wholly_free.size {
     index = @wholly_free.key_at(position)
     if @entries[index] is :pooled(cluster) and cluster.suits_huge(size) { return index }

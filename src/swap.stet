@@ -256,6 +256,18 @@ fn Swap.send_home(self, worker: Size) -> ignorable Bool {
 // Allocates every slot of a full-sized cluster, which is then a full one in the pool. Returns none
 // only if, at some moment during the call, each full-sized cluster had a slot allocated.
 pub fn Worker.allocate_huge(edit self, caller: Caller) -> Span? {
+  // The answer is that of the one step which allocated a cluster, and only the step that holds
+  // every lock can refuse.
+  claim before Swap.huge_from_stripe(caller: whom) { whom == caller }
+  claim before Swap.huge_from_cache(caller: whom) { whom == caller }
+  claim every Swap.huge_from_stripe returned span { span is none or span == result }
+  claim every Swap.huge_from_cache returned span { span is none or span == result }
+  claim if result is some(span) {
+    Swap.huge_from_stripe returned some(span) or Swap.huge_from_cache returned some(span)
+  }
+
+  claim if result is none { Worker.huge_from_anywhere returned none }
+
   for step in 0..@swap.layout.stripes {
     stripe = @stripe_to_try(step)
     asked = @traffic.shared_locks.ask_for_lock()
@@ -279,22 +291,58 @@ fn Swap.huge_from_stripe(self, stripe: Size, caller: Caller) -> Span? {
 // The caller holds every lock. A cluster may have become free in the pool while it waited for them,
 // so this looks there again before it empties a cache or gives up.
 fn Worker.huge_from_anywhere(self, caller: Caller) -> Span? {
+  claim every Swap.huge_from_stripe returned span { span is none or span == result }
+  claim every Swap.huge_from_cache returned span { span is none or span == result }
+
+  // No cache is tried until every stripe has been, or before those of lower-numbered workers.
+  claim before Swap.huge_from_cache(worker: number) {
+    pool_had_no_huge(@swap.layout.stripes) and caches_had_no_huge(number)
+  }
+
+  claim if result is none {
+    pool_had_no_huge(@swap.layout.stripes) and caches_had_no_huge(@swap.workers)
+  }
+
+  // Just the cache whose cluster is taken is emptied.
+  claim before Swap.send_home(worker: number) {
+    Swap.huge_from_cache(worker: number) returned some(_)
+  }
+
+  claim after Swap.huge_from_cache(worker: number) returned some(_) {
+    Swap.send_home(worker: number) called
+  }
+
   for step in 0..@swap.layout.stripes {
+    invariant every number in 0..@swap.layout.stripes {
+      if (number - @number).floor_mod(@swap.layout.stripes) < step {
+        Swap.huge_from_stripe(stripe: number) returned none
+      }
+    }
+
     if @swap.huge_from_stripe(@stripe_to_try(step), caller) is some(span) { return span }
   }
 
   for other in 0..@swap.workers {
-    if @swap.huge_from_cache(other, caller) is some(span) { return span }
+    invariant every Swap.huge_from_cache returned earlier { earlier is none }
+
+    span = @swap.huge_from_cache(other, caller) else continue
+    @swap.send_home(other)
+    return span
   }
 
   none
 }
 
-// The pool has no other cluster that would do, so the one that's sent home is the one that's taken.
+spec fn pool_had_no_huge(stripes: Int) -> Bool {
+  every number in 0..stripes { Swap.huge_from_stripe(stripe: number) returned none }
+}
+
+spec fn caches_had_no_huge(workers: Int) -> Bool {
+  every number in 0..workers { Swap.huge_from_cache(worker: number) returned none }
+}
+
 fn Swap.huge_from_cache(self, worker: Size, caller: Caller) -> Span? {
-  first = try Shards.unused_cached(@cache_key(worker), @layout.cluster_size)
-  @send_home(worker)
-  @huge_from_stripe(@layout.home_of(first).stripe, caller)
+  Shards.allocate_huge_cached(@cache_key(worker), @layout.cluster_size, caller)
 }
 
 // Frees one of the caller's slots. Any worker can, whichever one allocated it.

@@ -452,7 +452,7 @@ type Dodger {}
 
 Dodger is Shards {
   forward can_lend, lend, take_back, allocate_huge, free_pooled, view_pooled
-  forward fill, drain, loan, unused_cached, allocate_cached, free_cached, view_cached
+  forward fill, drain, loan, allocate_cached, allocate_huge_cached, free_cached, view_cached
 
   fn full_stamp(self, key: Int) -> Size? {
     fill_only(key)
