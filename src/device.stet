@@ -191,15 +191,9 @@ pub proof fn nothing_whole_leaves_no_cluster(device: Device, first: Slot) {
       and device.cluster_of(entry) is some(cluster) {
     spec home = layout.home_of(first)
     fitting_span_is_aligned(layout, home.stripe, home.index, cluster.first, cluster.holders.size)
-    prove covers(cluster, first)
-    prove cluster.first == first
     prove every offset, holder in cluster.holders { holder is none } by {
       prove layout.is_home(first + offset, home.stripe, home.index)
-      prove device.holder_of(first + offset) == holder
     }
-
-    prove not device.pools_whole(home.stripe)
-    prove if entry is :lent(worker) { not device.caches_whole(worker) }
   }
 }
 

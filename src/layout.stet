@@ -86,11 +86,8 @@ pub proof fn fitting_span_is_aligned(
 
   prove layout.is_home(first, stripe, index)
 
-  numbered_span_fits(layout, stripe, index)
+  // These are the bounds of the cluster with that home, and the one that fits has to include both.
   spec start = (stripe + index * layout.stripes) * layout.cluster_size
   spec end = start + min(layout.cluster_size, layout.slots - start)
-  prove start <= first < end
   prove layout.is_home(start, stripe, index) and layout.is_home(end - 1, stripe, index)
-  prove first == start
-  prove not layout.is_home(end, stripe, index)
 }

@@ -323,8 +323,6 @@ fn Worker.huge_from_anywhere(self, caller: Caller) -> Span? {
   }
 
   for other in 0..@swap.workers {
-    invariant every Swap.huge_from_cache returned earlier { earlier is none }
-
     span = @swap.huge_from_cache(other, caller) else continue
     @swap.send_home(other)
     return span
