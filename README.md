@@ -2,8 +2,9 @@
 
 A swap-space manager for a simulated machine, and a load generator for it. Each worker thread takes
 a whole free cluster and hands out slots from its own cache. When free clusters run short, the
-workers give back their partly used ones. The program runs a random load on real threads, audits
-the device, and reports contention, fragmentation and the slots lost to partial clusters.
+workers give back their partly used ones. The program runs a random load on real threads, or
+replays a paging trace. It then audits the device, and reports contention, fragmentation and the
+slots lost to partial clusters.
 
 ## Running it
 
@@ -13,6 +14,7 @@ the device, and reports contention, fragmentation and the slots lost to partial 
     tmp/main --fill 120                    # the device runs out, so clusters keep being recalled
     tmp/main --stripes 1                   # one lock over the whole pool
     tmp/main --stripes 1 --cluster-size 1  # and nothing to cache, so everything takes that lock
+    tmp/main --replay day.trace            # your own trace, in place of the random load
     tmp/main --help
 
 A worker's *share* is slots × fill ÷ 100 ÷ workers, rounded down, and at least 1. Workers allocate
@@ -21,13 +23,45 @@ largest size, and is refused if that's above the share. The fill is only an aver
 end above or below it, and it can't be kept with less than a slot for each worker.
 
 There can be 256 workers and stripes in all, so the default stripes leave room for 240 workers.
-It exits with 1 if it sees a rule broken, 2 for a bad option and 3 if the report can't be written.
+It exits with 1 if it sees a rule broken, 2 for a bad option or trace, and 3 if the output can't be
+written.
 At its peak it needs about 40 bytes of memory a slot at the default fill, from 25 if the device is
 unused to 48 if it's full. That rises to about 80 with `--batch 1`, and 235 with `--cluster-size 1`,
 and by up to 10 for a cluster size just above a power of two. It doesn't check beforehand that the
 machine has that much. If memory runs out, it exits with 102, or the system may kill it.
 A nearly full device is slow, since each recall takes every lock. On 4 cores, `--fill 120` runs at a
 tenth of the default's speed, and 240 workers on a tiny device at a few hundredths or less.
+
+## Replaying a trace
+
+`--replay FILE` runs a trace's events one at a time, and `-` means standard input. It can't be given
+with `--operations`, `--fill`, `--batch` or `--seed`. With `--answers` it prints each event's answer
+instead of the report, after its line's number, as in `3: slot 5`.
+
+| Event | The worker | Answer |
+|-|-|-|
+| `WORKER out PROCESS PAGE` | allocates a slot | `slot 5` or `refused: device full` |
+| `WORKER huge PROCESS PAGE` | allocates a whole cluster | `slots 8-11` or `refused: no whole cluster` |
+| `WORKER in PROCESS PAGE` | frees the page's slots | `freed 4` or `refused: not out` |
+| `WORKER exit PROCESS` | frees all the process's slots | `freed 9`, or `freed 0` |
+
+Fields are separated by spaces or tabs. Blank lines, and those whose first field begins with `#`,
+are skipped. WORKER counts from 0, PROCESS is from 0 to 4294967295, and PAGE is any word. Each
+process has its own names, and an `out` or `huge` for a page that's out answers
+`refused: already out`. Slots are freed lowest first. Refusals don't change the exit code. A bad
+line is named and ends the run, with the earlier answers printed but no report.
+
+A *huge page* takes the wholly free cluster that its worker would draw next, but never a short one.
+Only if the pool has none, it takes a full-sized cached cluster with no slot allocated, from the
+lowest-numbered worker that has one. Either way, the cluster is then a full one in the pool. That's
+neither a draw nor a recall.
+
+The report has a section Trace in place of Load, and no timings. Its counts of pages out include
+those that came back in, and the percentage served locally is of the ordinary ones.
+
+A trace of 30 million events takes 6 to 22 seconds. Besides the device and the longest line, it
+needs about 50 bytes for each page that's out, if its name is short, and 80 more for each process
+that has any.
 
 ## Reading the report
 
@@ -50,18 +84,22 @@ The pool is split into *stripes*, and each stripe and each cache has its own loc
 its home stripe (src/stripe.stet) or in one cache, and moves in one step under both locks
 (src/swap.stet). A free looks in the worker's own cache, then asks the stripe, and follows the
 cluster to another cache if it's lent. To find that the device is full, a worker reads every stripe
-twice, one at a time. src/load.stet is the load generator.
+twice, one at a time. A huge page tries one stripe at a time, and takes every lock only if none of
+them has a cluster for it. src/load.stet is the load generator. src/replay.stet runs a trace, whose
+lines src/trace.stet reads, and src/pages.stet keeps the pages that are out.
 
 ## What's proved, and what isn't
 
 **Proved for the whole device,** with any layout and workers that it accepts. A *step* is what a
 thread does without letting go of its locks: allocating from a cache, drawing a cluster, giving one
-back, or freeing in a cache or a stripe. The compiler checks that nothing else changes the device.
-Each step is proved from any state that the others can leave, so these hold in any order
-(src/steps.stet and src/device.stet):
+back, or freeing or allocating a huge page in a cache or a stripe. The compiler checks that nothing
+else changes the device. Each step is proved from any state that the others can leave, so these hold
+in any order (src/steps.stet and src/device.stet):
 - Each of the device's slots is in exactly one cluster, which is in one stripe or one cache. The
   clusters add up to the device's size. On a new device, nobody holds any slot.
 - A slot that's handed out had no holder and becomes the caller's. No other slot changes hands.
+- A huge page gets just the slots of one full-sized cluster, none of which had a holder, or the step
+  changes nothing. It succeeds exactly when that stripe or cache has such a cluster.
 - A free is accepted exactly when that caller holds the slot, wherever its cluster is. Any other
   free is refused and changes nothing.
 - A cluster is taken back, unchanged, at the place that it was lent from.
@@ -75,6 +113,11 @@ Each step is proved from any state that the others can leave, so these hold in a
 - An allocation is only refused after two matching looks that found every stripe full, or a recall
   that emptied every cache and found nothing to draw. On a device in either state, every slot is
   held. A full stripe doesn't change without raising the stamp that the looks compare.
+- A huge page is only refused after every stripe and every cache had no cluster for it. On a device
+  in that state, every full-sized cluster has a slot allocated. The caches are only tried after the
+  whole pool, lowest first, and just the one whose cluster is taken is emptied.
+- A replay answers "already out" or "not out" exactly when its list of pages says so, and then
+  allocates and frees nothing. Keeping that list is only tested.
 - A stripe's part of a snapshot has every cluster that it hasn't lent. A snapshot passes the audit
   exactly when its clusters cover the device's slots once, in order, and each is counted as what it
   is. Its allocated, cached and free totals each count their own kind of slot, and add up.
@@ -82,7 +125,8 @@ Each step is proved from any state that the others can leave, so these hold in a
   of, and the scattered slots are all the other free ones.
 - No worker allocates more slots in a batch than its share. A `--batch` is used unchanged if it fits
   the share, and refused if it doesn't. The default is the largest that fits, up to 32.
-- A report is only written after a snapshot has passed the audit, and a failed run exits with 1.
+- A report is only written after a snapshot has passed the audit, and a run that sees a rule broken
+  exits with 1. A replay only writes answers if they were asked for.
 
 **Where the proofs stop.** They can't see locks, so they run the manager's code on a copy of the
 shards that has none. They don't say that a call ends or how long it takes, and of the steps, only
@@ -99,14 +143,18 @@ the one that gives a cluster back is proved never to panic.
 - That a timed wait lasts until the lock is held. At each place where one is timed, another real
   thread holds the locks just as the worker asks (test/locks.stet).
 - That the pieces about a refusal fit together, so that "full" is only said of a device that was
-  full at one moment.
-- Which cluster is drawn, when clusters are recalled, and gathering a snapshot from the shards.
+  full at one moment, and likewise "no whole cluster". The simulated threads ask for huge pages too.
+- Which cluster is drawn or goes to a huge page, when clusters are recalled, and gathering a
+  snapshot from the shards.
 - That 240 real threads on a full device finish in time (test/run.sh).
+- Reading a trace, a replay's other answers and counts, and the order of its frees. Generated traces
+  are compared with a plain list of pages. test/replay.sh checks that a trace prints the same bytes
+  twice, and that one process's pages don't slow the others' events.
 - That the device ends near the fill, the rest of the load generator, its use of the seed, the
   report's other figures, and that each figure is in the right row. Memory and the cost of timing
   are measured by hand.
 
 **Checked on every run:** each of a worker's frees is accepted, and each second free is refused. At
 the end, every slot is in exactly one place, each cluster is counted as what it is, and the device
-agrees with what the workers believe that they hold. Tests plant faults in the manager's answers,
-and expect these checks to fail the run.
+agrees with what the workers believe that they hold, or with a trace's pages that are out. Tests
+plant faults in the manager's answers, and expect these checks to fail the run.
