@@ -60,7 +60,7 @@ The report has a section Trace in place of Load, and no timings. Its counts of p
 those that came back in, and the percentage served locally is of the ordinary ones.
 
 A trace of 30 million events takes 6 to 22 seconds. Besides the device and the longest line, it
-needs about 50 bytes for each page that's out, if its name is short, and 80 more for each process
+needs about 70 bytes for each page that's out, if its name is short, and 80 more for each process
 that has any.
 
 ## Reading the report

@@ -55,7 +55,8 @@ pub fn Swap.worker(self, number: Size) -> Worker {
 }
 
 // Returns none only if, at some moment during the call, every slot was allocated.
-pub fn Worker.allocate(edit self, caller: Caller) -> Slot? {
+// This and `free` are inline because calling them slows the random load by several percent.
+pub inline fn Worker.allocate(edit self, caller: Caller) -> Slot? {
   // The answer is that of the one step which allocated a slot, if any did.
   claim before Shards.allocate_cached(_, whom) { whom == caller }
   claim before Worker.draw(caller: whom) { whom == caller }
@@ -344,7 +345,7 @@ fn Swap.huge_from_cache(self, worker: Size, caller: Caller) -> Span? {
 }
 
 // Frees one of the caller's slots. Any worker can, whichever one allocated it.
-pub fn Worker.free(edit self, caller: Caller, slot: Int) -> Freeing {
+pub inline fn Worker.free(edit self, caller: Caller, slot: Int) -> Freeing {
   // The answer is that of the one step which found the slot's cluster.
   claim before Shards.free_cached(_, whom, which) { whom == caller and which == slot }
   claim before Worker.free_pooled(_, whom, which) { whom == caller and which == slot }
