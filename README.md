@@ -97,7 +97,7 @@ else changes the device. Each step is proved from any state that the others can 
 in any order (src/steps.stet and src/device.stet):
 - Each of the device's slots is in exactly one cluster, which is in one stripe or one cache. The
   clusters add up to the device's size. On a new device, nobody holds any slot.
-- A slot that's handed out had no holder and becomes the caller's. No other slot changes hands.
+- A single slot that's handed out had no holder and becomes the caller's. No other changes hands.
 - A huge page gets just the slots of one full-sized cluster, none of which had a holder, or the step
   changes nothing. It succeeds exactly when that stripe or cache has such a cluster.
 - A free is accepted exactly when that caller holds the slot, wherever its cluster is. Any other
@@ -106,11 +106,11 @@ in any order (src/steps.stet and src/device.stet):
 - A call to allocate or free returns the answer of the step that acted for it.
 
 **Proved of the parts:**
-- An allocation touches only the worker's own cache, unless that has no slot to give.
+- Allocating a single slot touches only the worker's own cache, unless that has no slot to give.
 - A stripe counts a cluster as wholly free exactly when it has the cluster and nobody holds any of
   its slots. It lends a kind of cluster exactly when it has one, and a cluster refuses to allocate
   only when it's full.
-- An allocation is only refused after two matching looks that found every stripe full, or a recall
+- A single slot is only refused after two matching looks that found every stripe full, or a recall
   that emptied every cache and found nothing to draw. On a device in either state, every slot is
   held. A full stripe doesn't change without raising the stamp that the looks compare.
 - A huge page is only refused after every stripe and every cache had no cluster for it. On a device
