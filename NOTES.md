@@ -1,7 +1,11 @@
 # Notes
 
 ## Open questions about the spec
-None.
+- **Should an ordinary page be refused when only reserved slots are left?** The ticket for
+  `--reserve` has workers pass over reserved clusters, with no exception, but rule 6 forbids "device
+  full" while any slot is unallocated. Rule 6 is kept, so just then the page gets a reserved slot,
+  and that cluster can't take a huge page until it comes back in. A strict reserve would need rule 6
+  changed, or a refusal of its own.
 
 ## Rules that must always hold
 1. No slot is ever held by two owners at once, where an owner is a caller or a thread's cache.
@@ -10,7 +14,7 @@ None.
 4. Allocated, cached and free slots always add up to the device's size.
 5. A freed slot goes back to its own cluster, wherever that cluster is.
 6. Nobody is told that the device is full while a slot is unallocated, even in another thread's
-   cache.
+   cache or a reserved cluster.
 7. Each stripe and each cache has a lock of its own, and handing out a cached slot takes only that
    cache's.
 8. No batch is larger than a worker's share, and a `--batch` that's given is used or refused, never
@@ -23,6 +27,10 @@ None.
 12. The same trace and options always print the same bytes.
 13. A replay's memory follows the device and the pages that are out, not the trace's length, and an
     event doesn't get slower with other processes' pages.
+14. A huge page never takes another cluster, and is never refused, while a reserved one is wholly
+    free.
+15. An ordinary page only gets a slot of a reserved cluster when every other slot is allocated.
+16. With no `--reserve`, or with 0, every answer and report is what it was before that option.
 
 ## Other rules
 - A free names its caller, so that a second free can't take a slot from whoever has got it since.
@@ -53,6 +61,11 @@ None.
   would draw after that, and the short one keeps its turn.
 - A huge page counts one shared lock for each stripe that it tries, and one more if it goes on to
   the caches, which takes every lock. Its slots are freed one at a time, each with its own locks.
+- With a reserve, a huge page tries the stripes one at a time just for a reserved cluster. If
+  there's none, it takes every lock to look further, which counts as one more.
+- An ordinary page that has to use the reserve takes a partly used cluster ahead of a wholly free
+  one, from the lowest-numbered stripe that has one. The cluster goes straight back to the pool, so
+  each such page counts as a recall and a draw.
 - A cluster hands out the slot that was freed last, so one that held a huge page is reused from its
   highest slot down.
 - A huge page and an ordinary one share their process's names, which are compared byte by byte and
