@@ -6,8 +6,10 @@ pub type Slot = Size
 pub type Count = Int where 1 <= it <= 1 << 32
 
 // The pool is split into stripes, each with a lock of its own, and the clusters are dealt to them
-// in turn. The last cluster is short if `cluster_size` doesn't divide `slots`.
-pub data Layout { slots: Count, cluster_size: Count, stripes: Count }
+// in turn. The last cluster is short if `cluster_size` doesn't divide `slots`. The highest
+// `reserved` full-sized clusters are set aside for huge pages.
+pub data Layout { slots: Count, cluster_size: Count, stripes: Count, reserved: Size = 0 }
+  where reserved <= slots / cluster_size
 
 // Where the pool keeps a cluster: its stripe, and its position among that stripe's clusters.
 pub data Home { stripe: Size, index: Size }
@@ -21,6 +23,27 @@ pub fn Layout.home_of(self, slot: Slot) -> Home {
 
   number = slot / @cluster_size
   Home { stripe: number % @stripes, index: number / @stripes }
+}
+
+// Whether a cluster is set aside for huge pages.
+pub type Zone = general | reserved
+
+// The slots of the reserved clusters, from `start` up to but not including `end`.
+pub data Reserve { start: Slot = 0, end: Slot = 0 }
+
+pub fn Reserve.zone_of(self, slot: Slot) -> Zone {
+  if @start <= slot < @end { :reserved } else { :general }
+}
+
+pub fn Layout.reserve(self) -> Reserve {
+  // A cluster is reserved exactly if it's full-sized, and fewer than `reserved` such come after it.
+  claim every number in 0..@cluster_count() {
+    (result.zone_of(number * @cluster_size) is :reserved)
+      == ((number + 1) * @cluster_size <= @slots < (number + 1 + @reserved) * @cluster_size)
+  }
+
+  full_sized = @slots / @cluster_size
+  Reserve { start: (full_sized - @reserved) * @cluster_size, end: full_sized * @cluster_size }
 }
 
 // The slots of one cluster.
