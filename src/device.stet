@@ -3,7 +3,7 @@
 part counting
 
 import ./cluster { Caller, Cluster, Freeing }
-import ./layout { Count, Slot, Span, fitting_span_is_aligned }
+import ./layout { Count, Slot, Span, Zone, fitting_span_is_aligned }
 import ./shards { Loan, Shard, Shards }
 import ./snapshot { ClusterView }
 import ./stripe { Entry, Lookup, Want, is_full, is_wanted, is_whole }
@@ -13,18 +13,20 @@ pub data Device { swap: Swap, shards: List<Shard> }
 
 // Each call goes to the same method of the same shard as it does in the program, without the lock.
 pub Device is Shards {
-  fn can_lend(self, key: Int, want: Want) -> Bool { @shards[key].can_lend(key, want) }
+  fn can_lend(self, key: Int, zone: Zone, want: Want) -> Bool {
+    @shards[key].can_lend(key, zone, want)
+  }
 
-  fn lend(edit self, key: Int, want: Want, worker: Size) -> Cluster? {
-    @shards[key].lend(key, want, worker)
+  fn lend(edit self, key: Int, zone: Zone, want: Want, worker: Size) -> Cluster? {
+    @shards[key].lend(key, zone, want, worker)
   }
 
   fn take_back(edit self, key: Int, index: Size, take cluster: Cluster) {
     @shards[key].take_back(key, index, cluster)
   }
 
-  fn allocate_huge(edit self, key: Int, size: Count, caller: Caller) -> Span? {
-    @shards[key].allocate_huge(key, size, caller)
+  fn allocate_huge(edit self, key: Int, zone: Zone, size: Count, caller: Caller) -> Span? {
+    @shards[key].allocate_huge(key, zone, size, caller)
   }
 
   fn free_pooled(edit self, key: Int, index: Size, caller: Caller, slot: Slot) -> Lookup {

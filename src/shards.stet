@@ -1,7 +1,7 @@
 // The separately locked parts of the manager: the pool's stripes and the workers' caches. They're
 // all behind one port, because an `atomic` block can only hold the locks of one.
 import ./cluster { Caller, Cluster, Freeing }
-import ./layout { Count, Slot, Span }
+import ./layout { Count, Slot, Span, Zone }
 import ./snapshot { ClusterView }
 import ./stripe { Lookup, Stripe, Want }
 
@@ -44,20 +44,20 @@ fn Shard.as_cache(self) -> edit Cached? {
   }
 }
 
-pub fn Shard.can_lend(self, _key: Int, want: Want) -> Bool uses nothing {
-  @as_stripe().can_lend(want)
+pub fn Shard.can_lend(self, _key: Int, zone: Zone, want: Want) -> Bool uses nothing {
+  @as_stripe().can_lend(zone, want)
 }
 
-pub fn Shard.lend(edit self, _key: Int, want: Want, worker: Size) -> Cluster? {
-  @as_stripe().lend(want, worker)
+pub fn Shard.lend(edit self, _key: Int, zone: Zone, want: Want, worker: Size) -> Cluster? {
+  @as_stripe().lend(zone, want, worker)
 }
 
 pub fn Shard.take_back(edit self, _key: Int, index: Size, take cluster: Cluster) {
   @as_stripe().take_back(index, cluster)
 }
 
-pub fn Shard.allocate_huge(edit self, _key: Int, size: Count, caller: Caller) -> Span? {
-  @as_stripe().allocate_huge(size, caller)
+pub fn Shard.allocate_huge(edit self, _key: Int, zone: Zone, size: Count, caller: Caller) -> Span? {
+  @as_stripe().allocate_huge(zone, size, caller)
 }
 
 pub fn Shard.free_pooled(edit self, _key: Int, index: Size, caller: Caller, slot: Slot) -> Lookup {

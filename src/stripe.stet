@@ -1,7 +1,7 @@
 // One stripe of the shared pool. It keeps its clusters while no cache has them, and knows which
 // cache has each of the others.
 import ./cluster { Caller, Cluster, Freeing, Usage, follows_free }
-import ./layout { Count, Slot, Span }
+import ./layout { Count, Reserve, Slot, Span, Zone }
 import ./snapshot { ClusterView, Place, usage_of }
 
 pub type Entry = pooled(Cluster) | lent(worker: Size)
@@ -12,26 +12,48 @@ pub type Want = wholly_free | partly_used
 // The answer to a free, from a stripe or a cache that may not have the slot's cluster.
 pub type Lookup = answered(Freeing) | lent(worker: Size)
 
+// The pooled clusters of one zone that have a slot to give, by their indexes in the stripe.
+type Listing {
+  wholly_free: Set<Int> = Set(),
+  partly_used: Set<Int> = Set(),
+  turn: Size = 0,  // the position in `partly_used` that was lent last
+}
+
+// The zones are listed apart, so that passing over one takes no time and keeps the other's order.
+type Listings { general: Listing = Listing {}, reserved: Listing = Listing {} }
+
 pub type Stripe {
   pub readonly entries: List<Entry>,
-  pub readonly wholly_free: Set<Int>,  // indexes into `entries`
-  pub readonly partly_used: Set<Int>,
-  turn: Size = 0,                // the position in `partly_used` that was lent last
+  pub readonly reserve: Reserve,
+  listings: Listings,
   lent: Size = 0,                // the clusters that are in caches now
   pub readonly stamp: Size = 0,  // the frees that have changed a cluster's usage
 }
-  // A cluster is counted as wholly free exactly when it's in the pool and nobody holds any of it.
-  claim every index, entry in @entries { @wholly_free.has(index) == is_wholly_free(entry) }
-  claim every index, entry in @entries { @partly_used.has(index) == is_partly_used(entry) }
-  claim every index in @wholly_free { 0 <= index < @entries.size }
-  claim every index in @partly_used { 0 <= index < @entries.size }
+  claim @listings.general.is_right_for(@entries, @reserve, :general)
+  claim @listings.reserved.is_right_for(@entries, @reserve, :reserved)
   claim @lent == @entries.count(entry => entry is :lent(_))
+  claim every method { @reserve == old @reserve }
 
   // A stripe that's full twice, with the same stamp, was full all the time in between.
   claim every method {
     @stamp >= old @stamp
       and if is_full(old @entries) and @stamp == old @stamp { identical(self, old self) }
   }
+
+// A cluster is counted as wholly free exactly when it's in the pool and nobody holds any of it, and
+// then just in its own zone.
+spec fn Listing.is_right_for(self, entries: [Entry], reserve: Reserve, zone: Zone) -> Bool {
+  every index, entry in entries {
+    @wholly_free.has(index) == (is_wholly_free(entry) and is_in(entry, reserve, zone))
+      and @partly_used.has(index) == (is_partly_used(entry) and is_in(entry, reserve, zone))
+  }
+    and every index in @wholly_free { 0 <= index < entries.size }
+    and every index in @partly_used { 0 <= index < entries.size }
+}
+
+pub spec fn is_in(entry: Entry, reserve: Reserve, zone: Zone) -> Bool {
+  entry is :pooled(cluster) and reserve.zone_of(cluster.first) == zone
+}
 
 spec fn is_wholly_free(entry: Entry) -> Bool {
   entry is :pooled(cluster) and every holder in cluster.holders { holder is none }
@@ -66,8 +88,8 @@ spec fn same_except(before: [Entry], after: [Entry], index: Int) -> Bool {
     and every i in 0..after.size { i == index or identical(after[i], before[i]) }
 }
 
-pub fn Stripe.new(spans: [Span]) -> Stripe {
-  claim result.entries.size == spans.size
+pub fn Stripe.new(spans: [Span], reserve: Reserve) -> Stripe {
+  claim result.entries.size == spans.size and result.reserve == reserve
   claim every entry in result.entries { is_wholly_free(entry) }
   claim every index, span in spans {
     result.entries[index] is :pooled(cluster)
@@ -76,32 +98,36 @@ pub fn Stripe.new(spans: [Span]) -> Stripe {
   }
 
   // These are lent from the end, so a new device fills from its start.
-  var wholly_free = Set<Int>()
-  for index in reverse 0..spans.size { wholly_free.add(index) }
+  var listings = Listings {}
+  for index, span in reverse spans {
+    listings.of(reserve.zone_of(span.first)).wholly_free.add(index)
+  }
 
   entries = spans.map(span => Entry.pooled(Cluster.new(span)))
-  Stripe { entries, wholly_free, partly_used: Set() }
+  Stripe { entries, reserve, listings }
 }
 
 // If the stripe is full, returns a number that will be larger once it has stopped being so.
 pub fn Stripe.full_stamp(self) -> Size? {
   claim result == if is_full(@entries) { some(@stamp) } else { none }
 
-  if @lent == 0 and @wholly_free.is_empty() and @partly_used.is_empty() { @stamp } else { none }
+  is_none_listed = @listings.general.is_empty() and @listings.reserved.is_empty()
+  if @lent == 0 and is_none_listed { @stamp } else { none }
 }
 
-pub fn Stripe.can_lend(self, want: Want) -> Bool {
-  claim result == any entry in @entries { is_wanted(entry, want) }
+pub fn Stripe.can_lend(self, zone: Zone, want: Want) -> Bool {
+  claim result == any entry in @entries { is_wanted(entry, want) and is_in(entry, @reserve, zone) }
 
   match want {
-    :wholly_free => not @wholly_free.is_empty()
-    :partly_used => not @partly_used.is_empty()
+    :wholly_free => not @listings.of(zone).wholly_free.is_empty()
+    :partly_used => not @listings.of(zone).partly_used.is_empty()
   }
 }
 
 // Gives up a cluster of this kind to a worker's cache.
-pub fn Stripe.lend(edit self, want: Want, worker: Size) -> Cluster? {
-  claim (result is not none) == any entry in old @entries { is_wanted(entry, want) }
+pub fn Stripe.lend(edit self, zone: Zone, want: Want, worker: Size) -> Cluster? {
+  claim (result is not none)
+    == any entry in old @entries { is_wanted(entry, want) and is_in(entry, @reserve, zone) }
   claim if result is none { identical(self, old self) }
 
   // The stripe keeps no copy of the cluster, and notes who has it.
@@ -113,23 +139,26 @@ pub fn Stripe.lend(edit self, want: Want, worker: Size) -> Cluster? {
     }
   }
 
-  claim if result is some(cluster) { is_wanted(:pooled(cluster), want) }
+  claim if result is some(cluster) {
+    is_wanted(:pooled(cluster), want) and @reserve.zone_of(cluster.first) == zone
+  }
 
+  edit listing = @listings.of(zone)
   index = match want {
     :wholly_free => {
-      if @wholly_free.is_empty() { return none }
-      @wholly_free.key_at(@wholly_free.size - 1)
+      if listing.wholly_free.is_empty() { return none }
+      listing.wholly_free.key_at(listing.wholly_free.size - 1)
     }
     :partly_used => {
-      if @partly_used.is_empty() { return none }
+      if listing.partly_used.is_empty() { return none }
 
       // Taking turns gives each cluster time to gather free slots. The newest has only one.
-      @turn = (@turn + 1) % @partly_used.size
-      @partly_used.key_at(@turn)
+      listing.turn = (listing.turn + 1) % listing.partly_used.size
+      listing.partly_used.key_at(listing.turn)
     }
   }
 
-  relist(edit @wholly_free, edit @partly_used, index, none)
+  listing.relist(index, none)
   @lent += 1
   :pooled(cluster) =
     replace(edit @entries[index], :lent(worker)) else panic("a listed cluster is lent")
@@ -141,14 +170,17 @@ pub fn Stripe.take_back(edit self, index: Size, take cluster: Cluster) {
   claim identical(@entries[index], :pooled(old cluster))
   claim same_except(old @entries, @entries, index)
 
-  relist(edit @wholly_free, edit @partly_used, index, cluster.usage())
+  @listings.of(@reserve.zone_of(cluster.first)).relist(index, cluster.usage())
   @lent -= 1
   @entries[index] = :pooled(cluster)
 }
 
-// Allocates all of the wholly free cluster of this size that would be lent first. It stays here.
-pub fn Stripe.allocate_huge(edit self, size: Count, caller: Caller) -> Span? {
-  claim (result is not none) == any entry in old @entries { is_whole(entry, size) }
+// Allocates all of the zone's wholly free cluster of this size that would be lent first. It stays
+// here.
+pub fn Stripe.allocate_huge(edit self, zone: Zone, size: Count, caller: Caller) -> Span? {
+  claim (result is not none)
+    == any entry in old @entries { is_whole(entry, size) and is_in(entry, @reserve, zone) }
+  claim if result is some(span) { @reserve.zone_of(span.first) == zone }
   claim if result is none { identical(self, old self) }
   claim if result is some(span) {
     span.size == size and any i in 0..@entries.size {
@@ -163,22 +195,25 @@ pub fn Stripe.allocate_huge(edit self, size: Count, caller: Caller) -> Span? {
     }
   }
 
-  index = try @find_huge(size)
+  index = try @find_huge(zone, size)
   :pooled(cluster) = edit @entries[index] else panic("a listed cluster is lent")
   cluster.allocate_all(caller)
-  relist(edit @wholly_free, edit @partly_used, index, :full)
+  @listings.of(zone).relist(index, :full)
   Span { first: cluster.first, size }
 }
 
 // A device has only one short cluster, so this looks at two at most.
-fn Stripe.find_huge(self, size: Count) -> Size? {
+fn Stripe.find_huge(self, zone: Zone, size: Count) -> Size? {
   claim match result {
-    some(index) => index < @entries.size and is_whole(@entries[index], size)
-    none => every entry in @entries { not is_whole(entry, size) }
+    some(index) => index < @entries.size
+      and is_whole(@entries[index], size)
+      and is_in(@entries[index], @reserve, zone)
+    none => every entry in @entries { not (is_whole(entry, size) and is_in(entry, @reserve, zone)) }
   }
 
-  for position in reverse 0..@wholly_free.size {
-    index = @wholly_free.key_at(position)
+  wholly_free = @listings.of(zone).wholly_free
+  for position in reverse 0..wholly_free.size {
+    index = wholly_free.key_at(position)
     if @entries[index] is :pooled(cluster) and cluster.suits_huge(size) { return index }
   }
 
@@ -204,7 +239,7 @@ pub fn Stripe.free(edit self, index: Size, caller: Caller, slot: Slot) -> Lookup
       freeing = cluster.free(caller, slot)
       after = cluster.usage()
       if after != before {
-        relist(edit @wholly_free, edit @partly_used, index, after)
+        @listings.of(@reserve.zone_of(cluster.first)).relist(index, after)
         @stamp += 1  // Doing this for every free would slow the default load by a quarter.
       }
 
@@ -229,9 +264,10 @@ pub fn Stripe.views(self) -> List<ClusterView> {
   var views = List<ClusterView>()
   for index, entry in @entries {
     :pooled(cluster) = entry else continue
-    usage: Usage = if @wholly_free.has(index) {
+    listing = @listings.of(@reserve.zone_of(cluster.first))
+    usage: Usage = if listing.wholly_free.has(index) {
       :wholly_free
-    } else if @partly_used.has(index) {
+    } else if listing.partly_used.has(index) {
       :partly_used
     } else {
       :full
@@ -247,8 +283,17 @@ pub fn Stripe.views(self) -> List<ClusterView> {
   views
 }
 
+fn Listings.of(self, zone: Zone) -> edit Listing {
+  match zone {
+    :general => @general
+    :reserved => @reserved
+  }
+}
+
+fn Listing.is_empty(self) -> Bool { @wholly_free.is_empty() and @partly_used.is_empty() }
+
 // Puts a cluster in the set for its usage, and takes it out of the other. A lent one has no usage.
-fn relist(edit wholly_free: Set<Int>, edit partly_used: Set<Int>, index: Int, usage: Usage?) {
-  if usage == :wholly_free { wholly_free.add(index) } else { wholly_free.swap_remove(index) }
-  if usage == :partly_used { partly_used.add(index) } else { partly_used.swap_remove(index) }
+fn Listing.relist(edit self, index: Int, usage: Usage?) {
+  if usage == :wholly_free { @wholly_free.add(index) } else { @wholly_free.swap_remove(index) }
+  if usage == :partly_used { @partly_used.add(index) } else { @partly_used.swap_remove(index) }
 }

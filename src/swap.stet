@@ -19,7 +19,10 @@ pub data Swap { layout: Layout, workers: Count } where layout.stripes + workers 
 // Returns the state of an unused device, to provide `Shards` with.
 pub fn Swap.new_shards(self) -> List<Shard> {
   var shards = List<Shard>()
-  for stripe in 0..@layout.stripes { shards.push(:stripe(Stripe.new(@layout.spans_in(stripe)))) }
+  for stripe in 0..@layout.stripes {
+    shards.push(:stripe(Stripe.new(@layout.spans_in(stripe), @layout.reserve())))
+  }
+
   for _ in 0..@workers { shards.push(:cache(none)) }
   shards
 }
@@ -166,7 +169,7 @@ fn Worker.search(edit self, want: Want, caller: Caller) -> Slot? {
 // don't hold each other up.
 fn Worker.can_draw(edit self, stripe: Size, want: Want) -> Bool {
   asked = @traffic.shared_locks.ask_for_lock()
-  can_lend = Shards.can_lend(stripe, want)
+  can_lend = Shards.can_lend(stripe, :general, want)
   @traffic.shared_locks.got_lock(asked)
   can_lend
 }
@@ -212,7 +215,7 @@ spec fn drew_nothing(kind: Want, stripes: Int) -> Bool {
 // Moves a cluster from the stripe to the empty cache, and allocates from it before anyone can take
 // it away. The caller holds both locks.
 fn Worker.draw(edit self, stripe: Size, want: Want, caller: Caller) -> Slot? {
-  var cluster = try Shards.lend(stripe, want, @number)
+  var cluster = try Shards.lend(stripe, :general, want, @number)
   slot = cluster.allocate(caller) else panic("a full cluster was lent")
   Shards.fill(@cache, cluster, want)
   match want {
@@ -286,7 +289,7 @@ pub fn Worker.allocate_huge(edit self, caller: Caller) -> Span? {
 }
 
 fn Swap.huge_from_stripe(self, stripe: Size, caller: Caller) -> Span? {
-  Shards.allocate_huge(stripe, @layout.cluster_size, caller)
+  Shards.allocate_huge(stripe, :general, @layout.cluster_size, caller)
 }
 
 // The caller holds every lock. A cluster may have become free in the pool while it waited for them,

@@ -441,7 +441,7 @@ test "huge pages that race with draws, frees and give-backs match some sequentia
 // On a device of two stripes with a slot each, frees the other stripe's and allocates this one's.
 fn fill_only(stripe: Size) {
   _ = Shards.free_pooled(1 - stripe, 0, ann, 1 - stripe)
-  var cluster = Shards.lend(stripe, :wholly_free, 0) else return
+  var cluster = Shards.lend(stripe, :general, :wholly_free, 0) else return
   _ = cluster.allocate(ann)
   Shards.take_back(stripe, 0, cluster)
 }
