@@ -6,7 +6,7 @@ import ./cluster { Caller, Cluster, Freeing }
 import ./layout { Count, Slot, Span, Zone, fitting_span_is_aligned }
 import ./shards { Loan, Shard, Shards }
 import ./snapshot { ClusterView }
-import ./stripe { Entry, Lookup, Want, is_full, is_wanted, is_whole }
+import ./stripe { Entry, Lookup, Want, is_full, is_in, is_wanted, is_whole }
 import ./swap { Swap }
 
 pub data Device { swap: Swap, shards: List<Shard> }
@@ -95,8 +95,10 @@ pub spec fn Device.is_unused_cluster(self, first: Slot) -> Bool {
   }
 }
 
-pub spec fn Device.pools_whole(self, stripe: Int) -> Bool {
-  any entry in @entries_in(stripe) { is_whole(entry, @swap.layout.cluster_size) }
+pub spec fn Device.pools_whole(self, stripe: Int, zone: Zone) -> Bool {
+  any entry in @entries_in(stripe) {
+    is_whole(entry, @swap.layout.cluster_size) and is_in(entry, @swap.layout.reserve(), zone)
+  }
 }
 
 pub spec fn Device.caches_whole(self, worker: Int) -> Bool {
@@ -104,13 +106,20 @@ pub spec fn Device.caches_whole(self, worker: Int) -> Bool {
 }
 
 pub spec fn Device.is_sound(self) -> Bool {
-  @has_every_shard() and @has_every_cluster() and @has_every_loan_noted()
+  @has_every_shard() and @has_every_cluster() and @has_every_loan_noted() and @has_one_reserve()
 }
 
 // The stripes come first, and then the caches.
 spec fn Device.has_every_shard(self) -> Bool {
   @shards.size == @swap.layout.stripes + @swap.workers
     and every key, shard in @shards { (shard is :stripe(_)) == (key < @swap.layout.stripes) }
+}
+
+// Every stripe reserves the clusters that the layout does.
+spec fn Device.has_one_reserve(self) -> Bool {
+  every shard in @shards {
+    if shard is :stripe(stripe) { stripe.reserve == @swap.layout.reserve() }
+  }
 }
 
 // Each slot's home has an entry, and each entry leads to a cluster of just the slots with that
@@ -183,7 +192,10 @@ pub proof fn nothing_to_lend_leaves_no_slot(device: Device, slot: Slot) {
 // This is what `Worker.huge_from_anywhere` finds, if it refuses.
 pub proof fn nothing_whole_leaves_no_cluster(device: Device, first: Slot) {
   require device.is_sound()
-  require every stripe in 0..device.swap.layout.stripes { not device.pools_whole(stripe) }
+  require every stripe in 0..device.swap.layout.stripes {
+    not device.pools_whole(stripe, :reserved) and not device.pools_whole(stripe, :general)
+  }
+
   require every worker in 0..device.swap.workers { not device.caches_whole(worker) }
   claim not device.is_unused_cluster(first)
 

@@ -1,5 +1,5 @@
 import ./layout { Layout }
-import ./model { Request, perform }
+import ./model { Request, Reserving, perform, with_reserve }
 
 type Few = Int where 1 <= it <= 3
 type WorkerNumber = Int where 0 <= it < 3
@@ -8,9 +8,11 @@ type WorkerNumber = Int where 0 <= it < 3
 test "a Device behaves as the locked shards do" (
   cluster_size: Few,
   stripes: Few,
+  reserving: Reserving,
   steps: List<(WorkerNumber, Request)>,
 ) {
-  swap = Swap { layout: Layout { slots: 5, cluster_size, stripes }, workers: 3 }
+  layout = Layout { slots: 5, cluster_size, stripes }
+  swap = with_reserve(Swap { layout, workers: 3 }, reserving)
   locked_trail = with Shards = swap.new_shards() {
     steps.map(((worker, request)) => (perform(swap, worker, request), swap.snapshot()))
   }

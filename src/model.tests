@@ -1,6 +1,6 @@
 // What callers may see of the manager, written from the spec: a list of who holds each slot.
 import ./cluster { Caller, Freeing }
-import ./layout { Count, Slot, Span }
+import ./layout { Count, Layout, Slot, Span }
 import ./swap { Swap }
 
 // There are few callers and slots, so that generated requests often meet.
@@ -48,10 +48,26 @@ pub fn perform(swap: Swap, number: Size, request: Request) -> Answer {
   }
 }
 
-pub data Model { holders: List<Caller?>, cluster_size: Count }
+pub data Model { holders: List<Caller?>, cluster_size: Count, reserved: Size }
 
-pub fn Model.new(slots: Size, cluster_size: Count) -> Model {
-  Model { holders: List<Caller?>.filled(slots, none), cluster_size }
+pub fn Model.new(slots: Size, cluster_size: Count, reserved: Size) -> Model {
+  Model { holders: List<Caller?>.filled(slots, none), cluster_size, reserved }
+}
+
+fn Model.slots(self) -> List<Slot> { List.filled_by(@holders.size, slot => slot) }
+
+// Whether this slot is in one of the highest-numbered full-sized clusters.
+fn Model.is_reserved(self, slot: Slot) -> Bool {
+  full_sized = @slots().chunks(@cluster_size).filter(cluster => cluster.size == @cluster_size)
+  full_sized.last_items(@reserved).any(cluster => cluster.has(slot))
+}
+
+fn Model.has_unreserved_slot(self) -> Bool {
+  @slots().any(slot => @holders[slot] is none and not @is_reserved(slot))
+}
+
+fn Model.has_reserved_cluster(self) -> Bool {
+  @slots().any(slot => @is_whole_at(slot) and @is_reserved(slot))
 }
 
 // Whether a full-sized cluster starts at this slot, and has no slot allocated.
@@ -66,12 +82,14 @@ pub fn Model.accepts(edit self, request: Request, answer: Answer) -> Bool {
   match (request, answer) {
     (:allocate(process), :allocated(slot)) => {
       if slot >= @holders.size or @holders[slot] is not none { return false }
+      if @is_reserved(slot) and @has_unreserved_slot() { return false }
       @holders[slot] = caller_of(process)
       true
     }
     (:allocate(_), :device_full) => @holders.all(holder => holder is not none)
     (:huge(process), :allocated_huge(span)) => {
       if span.size != @cluster_size or not @is_whole_at(span.first) { return false }
+      if not @is_reserved(span.first) and @has_reserved_cluster() { return false }
       for offset in 0..span.size { @holders[span.first + offset] = caller_of(process) }
       true
     }
@@ -89,4 +107,12 @@ fn Model.free(edit self, caller: Caller, slot: Int) -> Freeing {
   if @holders[slot] != caller { return :held_by_another }
   @holders[slot] = none
   :freed
+}
+
+// A generated device has up to this many reserved clusters, and none about half of the time.
+pub type Reserving = Int where -2 <= it <= 3
+
+pub fn with_reserve(swap: Swap, most: Reserving) -> Swap {
+  reserved = most.clamp(0, swap.layout.slots / swap.layout.cluster_size)
+  Swap { ..swap, layout: Layout { ..swap.layout, reserved } }
 }

@@ -1,6 +1,6 @@
 import ./cluster { Freeing }
 import ./layout { Count, Layout }
-import ./model { Model, Process, caller_of }
+import ./model { Model, Process, Reserving, caller_of, with_reserve }
 import ./shards { Shards }
 import ./snapshot { view }
 import ./trace { Action }
@@ -122,10 +122,12 @@ test "a replay agrees with a plain list of pages" (
   slots: SlotCount,
   cluster_size: Few,
   stripes: Few,
+  reserving: Reserving,
   steps: List<(WorkerNumber, Process, Deed)>,
 ) {
-  swap = device(slots, cluster_size, stripes, workers: 3)
-  var replay = Replay(swap), plain = PlainPages { device: Model.new(slots, cluster_size) }
+  swap = with_reserve(device(slots, cluster_size, stripes, workers: 3), reserving)
+  var replay = Replay(swap)
+  var plain = PlainPages { device: Model.new(slots, cluster_size, swap.layout.reserved) }
   with Shards = swap.new_shards() {
     for (worker, process, deed) in steps {
       action: Action = match deed {

@@ -5,7 +5,7 @@
 part of swap
 
 import ./device { Device, whole_entry_is_unused }
-import ./stripe { is_wanted, is_whole }
+import ./stripe { is_in, is_wanted, is_whole }
 
 // Whether every slot but `changed` has the holder that it had.
 spec fn keeps_holders(before: Device, after: Device, changed: Slot?) -> Bool {
@@ -79,16 +79,18 @@ pub fn draw_step(
   edit device: Device,
   edit worker: Worker,
   stripe: Size,
+  zone: Zone,
   want: Want,
   caller: Caller,
 ) -> Slot? {
   proved require device.is_sound() and worker.swap == device.swap
   claim device.is_sound()
   claim follows_allocation(old device, device, caller, result)
-  claim (result is not none)
-    == any entry in (old device).entries_in(stripe) { is_wanted(entry, want) }
+  claim (result is not none) == any entry in (old device).entries_in(stripe) {
+    is_wanted(entry, want) and is_in(entry, device.swap.layout.reserve(), zone)
+  }
 
-  with Shards = edit device { worker.draw(stripe, want, caller) }
+  with Shards = edit device { worker.draw(stripe, zone, want, caller) }
 }
 
 pub fn send_home_step(edit device: Device, worker: Size) {
@@ -115,11 +117,16 @@ pub fn send_home_step(edit device: Device, worker: Size) {
   with Shards = edit device { swap.send_home(worker) }
 }
 
-pub fn huge_from_stripe_step(edit device: Device, stripe: Size, caller: Caller) -> Span? {
+pub fn huge_from_stripe_step(
+  edit device: Device,
+  stripe: Size,
+  zone: Zone,
+  caller: Caller,
+) -> Span? {
   proved require device.is_sound() and stripe < device.swap.layout.stripes
   claim device.is_sound()
   claim follows_huge(old device, device, caller, result)
-  claim (result is not none) == (old device).pools_whole(stripe)
+  claim (result is not none) == (old device).pools_whole(stripe, zone)
   claim every worker in 0..device.swap.workers {
     identical(device.cached_by(worker), (old device).cached_by(worker))
   }
@@ -133,7 +140,7 @@ pub fn huge_from_stripe_step(edit device: Device, stripe: Size, caller: Caller) 
   }
 
   swap = device.swap
-  with Shards = edit device { swap.huge_from_stripe(stripe, caller) }
+  with Shards = edit device { swap.huge_from_stripe(stripe, zone, caller) }
 }
 
 pub fn huge_from_cache_step(edit device: Device, worker: Size, caller: Caller) -> Span? {

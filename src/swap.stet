@@ -3,7 +3,7 @@
 part steps
 
 import ./cluster { Caller, Freeing }
-import ./layout { Count, Layout, Slot, Span }
+import ./layout { Count, Layout, Slot, Span, Zone }
 import ./shards { Loan, Shard, Shards }
 import ./snapshot { ClusterView, Snapshot }
 import ./stripe { Lookup, Stripe, Want }
@@ -145,7 +145,7 @@ fn Worker.total_of_full_stamps(edit self) -> Int? {
 // seldom meet another worker's.
 fn Worker.stripe_to_try(self, step: Size) -> Size { (@number + step) % @swap.layout.stripes }
 
-// Draws a cluster of this kind from the first stripe that has one.
+// Draws an unreserved cluster of this kind from the first stripe that has one.
 fn Worker.search(edit self, want: Want, caller: Caller) -> Slot? {
   claim every Worker.draw returned slot { slot is none or slot == result }
 
@@ -158,7 +158,7 @@ fn Worker.search(edit self, want: Want, caller: Caller) -> Slot? {
     asked = @traffic.shared_locks.ask_for_lock()
     atomic Shards[@cache, stripe] {
       @traffic.shared_locks.got_lock(asked)
-      if @draw(stripe, want, caller) is some(slot) { return slot }
+      if @draw(stripe, :general, want, caller) is some(slot) { return slot }
     }
   }
 
@@ -179,14 +179,14 @@ fn Worker.can_draw(edit self, stripe: Size, want: Want) -> Bool {
 fn Worker.recall(edit self, caller: Caller) -> Slot? {
   claim every Worker.draw returned slot { slot is none or slot == result }
 
-  // Every cache is emptied first, and then every stripe is asked for both kinds of cluster.
+  // Every cache is emptied first, and then every stripe is asked for each kind of cluster.
   claim before Worker.draw {
     every other in 0..old @swap.workers { Swap.send_home(worker: other) called }
   }
 
+  claim before Worker.allocate_reserved { had_no_slot(:general, old @swap.layout.stripes) }
   claim if result is none {
-    drew_nothing(:wholly_free, @swap.layout.stripes)
-      and drew_nothing(:partly_used, @swap.layout.stripes)
+    had_no_slot(:general, @swap.layout.stripes) and had_no_slot(:reserved, @swap.layout.stripes)
   }
 
   @traffic.recalls += 1
@@ -199,23 +199,46 @@ fn Worker.recall(edit self, caller: Caller) -> Slot? {
 
     for want in Want.all {
       for stripe in 0..@swap.layout.stripes {
-        if @draw(stripe, want, caller) is some(slot) { return slot }
+        if @draw(stripe, :general, want, caller) is some(slot) { return slot }
       }
+    }
+
+    @allocate_reserved(caller)
+  }
+}
+
+// The last resort, since the device isn't full while a reserved slot is free. The caller holds
+// every lock. A partly used cluster comes first, to keep the others whole, and it isn't kept in the
+// cache, where it would go on serving pages after other slots had been freed.
+fn Worker.allocate_reserved(edit self, caller: Caller) -> Slot? {
+  claim every Worker.draw returned slot { slot is none or slot == result }
+  claim if result is none { had_no_slot(:reserved, @swap.layout.stripes) }
+  claim after Worker.draw returned some(_) { Swap.send_home(worker: old @number) called }
+
+  for want in [Want.partly_used, Want.wholly_free] {
+    for stripe in 0..@swap.layout.stripes {
+      slot = @draw(stripe, :reserved, want, caller) else continue
+      @swap.send_home(@number)
+      return slot
     }
   }
 
   none
 }
 
-// Whether each of the first `stripes` has been asked for this kind of cluster, and had none.
-spec fn drew_nothing(kind: Want, stripes: Int) -> Bool {
-  every number in 0..stripes { Worker.draw(stripe: number, want: kind) returned none }
+// Whether each of the first `stripes` has been asked for both kinds of cluster in this zone, and
+// had neither.
+spec fn had_no_slot(asked: Zone, stripes: Int) -> Bool {
+  every number in 0..stripes {
+    Worker.draw(stripe: number, zone: asked, want: :wholly_free) returned none
+      and Worker.draw(stripe: number, zone: asked, want: :partly_used) returned none
+  }
 }
 
 // Moves a cluster from the stripe to the empty cache, and allocates from it before anyone can take
 // it away. The caller holds both locks.
-fn Worker.draw(edit self, stripe: Size, want: Want, caller: Caller) -> Slot? {
-  var cluster = try Shards.lend(stripe, :general, want, @number)
+fn Worker.draw(edit self, stripe: Size, zone: Zone, want: Want, caller: Caller) -> Slot? {
+  var cluster = try Shards.lend(stripe, zone, want, @number)
   slot = cluster.allocate(caller) else panic("a full cluster was lent")
   Shards.fill(@cache, cluster, want)
   match want {
@@ -257,8 +280,9 @@ fn Swap.send_home(self, worker: Size) -> ignorable Bool {
   true
 }
 
-// Allocates every slot of a full-sized cluster, which is then a full one in the pool. Returns none
-// only if, at some moment during the call, each full-sized cluster had a slot allocated.
+// Allocates every slot of a full-sized cluster, a reserved one if it can, which is then a full one
+// in the pool. Returns none only if, at some moment during the call, each full-sized cluster had a
+// slot allocated.
 pub fn Worker.allocate_huge(edit self, caller: Caller) -> Span? {
   // The answer is that of the one step which allocated a cluster, and only the step that holds
   // every lock can refuse.
@@ -272,12 +296,14 @@ pub fn Worker.allocate_huge(edit self, caller: Caller) -> Span? {
 
   claim if result is none { Worker.huge_from_anywhere returned none }
 
+  // Only the step that holds every lock can know that no stripe has a reserved cluster to give.
+  zone: Zone = if @swap.layout.reserved > 0 { :reserved } else { :general }
   for step in 0..@swap.layout.stripes {
     stripe = @stripe_to_try(step)
     asked = @traffic.shared_locks.ask_for_lock()
     atomic Shards[stripe] {
       @traffic.shared_locks.got_lock(asked)
-      if @swap.huge_from_stripe(stripe, caller) is some(span) { return span }
+      if @swap.huge_from_stripe(stripe, zone, caller) is some(span) { return span }
     }
   }
 
@@ -288,8 +314,8 @@ pub fn Worker.allocate_huge(edit self, caller: Caller) -> Span? {
   }
 }
 
-fn Swap.huge_from_stripe(self, stripe: Size, caller: Caller) -> Span? {
-  Shards.allocate_huge(stripe, :general, @layout.cluster_size, caller)
+fn Swap.huge_from_stripe(self, stripe: Size, zone: Zone, caller: Caller) -> Span? {
+  Shards.allocate_huge(stripe, zone, @layout.cluster_size, caller)
 }
 
 // The caller holds every lock. A cluster may have become free in the pool while it waited for them,
@@ -297,6 +323,11 @@ fn Swap.huge_from_stripe(self, stripe: Size, caller: Caller) -> Span? {
 fn Worker.huge_from_anywhere(self, caller: Caller) -> Span? {
   claim every Swap.huge_from_stripe returned span { span is none or span == result }
   claim every Swap.huge_from_cache returned span { span is none or span == result }
+
+  // No other cluster is tried until every stripe has been asked for a reserved one.
+  claim before Swap.huge_from_stripe(zone: asked) {
+    asked is :reserved or zone_had_no_huge(:reserved, @swap.layout.stripes)
+  }
 
   // No cache is tried until every stripe has been, or before those of lower-numbered workers.
   claim before Swap.huge_from_cache(worker: number) {
@@ -316,15 +347,8 @@ fn Worker.huge_from_anywhere(self, caller: Caller) -> Span? {
     Swap.send_home(worker: number) called
   }
 
-  for step in 0..@swap.layout.stripes {
-    invariant every number in 0..@swap.layout.stripes {
-      if (number - @number).floor_mod(@swap.layout.stripes) < step {
-        Swap.huge_from_stripe(stripe: number) returned none
-      }
-    }
-
-    if @swap.huge_from_stripe(@stripe_to_try(step), caller) is some(span) { return span }
-  }
+  if @huge_from_pool(:reserved, caller) is some(span) { return span }
+  if @huge_from_pool(:general, caller) is some(span) { return span }
 
   for other in 0..@swap.workers {
     span = @swap.huge_from_cache(other, caller) else continue
@@ -335,8 +359,32 @@ fn Worker.huge_from_anywhere(self, caller: Caller) -> Span? {
   none
 }
 
+// The caller holds every lock.
+fn Worker.huge_from_pool(self, zone: Zone, caller: Caller) -> Span? {
+  claim every Swap.huge_from_stripe returned span { span is none or span == result }
+  claim if result is none { zone_had_no_huge(zone, @swap.layout.stripes) }
+
+  for step in 0..@swap.layout.stripes {
+    invariant every number in 0..@swap.layout.stripes {
+      if (number - @number).floor_mod(@swap.layout.stripes) < step {
+        Swap.huge_from_stripe(stripe: number, zone: zone) returned none
+      }
+    }
+
+    if @swap.huge_from_stripe(@stripe_to_try(step), zone, caller) is some(span) { return span }
+  }
+
+  none
+}
+
 spec fn pool_had_no_huge(stripes: Int) -> Bool {
-  every number in 0..stripes { Swap.huge_from_stripe(stripe: number) returned none }
+  zone_had_no_huge(:reserved, stripes) and zone_had_no_huge(:general, stripes)
+}
+
+spec fn zone_had_no_huge(asked: Zone, stripes: Int) -> Bool {
+  every number in 0..stripes {
+    Swap.huge_from_stripe(stripe: number, zone: asked) returned none
+  }
 }
 
 spec fn caches_had_no_huge(workers: Int) -> Bool {

@@ -1,6 +1,6 @@
 import concurrency_check { Timing }
 import cores
-import ./model { Answer, Model, Request, caller_of, perform }
+import ./model { Answer, Model, Request, Reserving, caller_of, perform, with_reserve }
 import ./snapshot { Totals, view }
 import ./traffic { Locks }
 
@@ -249,6 +249,48 @@ test "a huge page takes a cluster that came free in the pool while it waited for
   expect Shards.drain never called
 }
 
+// Six clusters of two slots, of which those at slots 6, 8 and 10 are reserved.
+const half_reserved = with_reserve(device(12, cluster_size: 2, stripes: 2, workers: 2), 3)
+
+test "a huge page takes every reserved cluster first, beginning at its worker's stripe" {
+  (number, firsts) = each((0, [8, 6, 10, 0, 4, 2]), (1, [6, 10, 8, 2, 0, 4]))
+  with Shards = half_reserved.new_shards() {
+    for first in firsts { expect half_reserved.huge(number) == first }
+    expect half_reserved.huge(number) is none
+  }
+}
+
+test "a huge page takes every lock only if no stripe has a reserved cluster"
+    with Shards = half_reserved.new_shards() {
+  for locks in [1, 2, 2, 3] {
+    var worker = half_reserved.worker(0)
+    expect worker.allocate_huge(ann) is not none
+    expect worker.traffic == Traffic { shared_locks: Locks { taken: locks } }
+  }
+}
+
+test "a huge page takes a reserved cluster that came free while it waited for every lock"
+    with Shards = half_reserved.new_shards() {
+  for _ in 0..2 { Shards.allocate_huge.answer_next(none) }
+  expect half_reserved.huge(0) == 8
+}
+
+test "an ordinary page gets a reserved slot only when there's no other, even in a cache"
+    with Shards = half_reserved.new_shards() {
+  var first = half_reserved.worker(0), second = half_reserved.worker(1)
+  expect second.allocate(ann) == 2
+  for slot in [0, 1, 4, 5, 3, 8] { expect first.allocate(ann) == slot }
+
+  // The reserved cluster isn't cached, so a slot that's freed elsewhere comes before its other one.
+  expect half_reserved.snapshot().clusters[4] == view(8, "x.", :pooled(:partly_used))
+  expect second.free(ann, 1) == :freed and first.allocate(ann) == 1
+
+  // It's used up before another is broken into, and is the first for a huge page once it's free.
+  expect second.allocate(ann) == 9 and second.allocate(ann) == 6
+  for slot in [0, 1, 8, 9] { expect second.free(ann, slot) == :freed }
+  expect half_reserved.huge(0) == 8
+}
+
 type Few = Int where 1 <= it <= 3
 type SlotCount = Int where 1 <= it <= 6
 type WorkerNumber = Int where 0 <= it < 3
@@ -257,10 +299,11 @@ test "the manager agrees with a plain list of holders" (
   slots: SlotCount,
   cluster_size: Few,
   stripes: Few,
+  reserving: Reserving,
   steps: List<(WorkerNumber, Request)>,
 ) {
-  swap = Swap { layout: Layout { slots, cluster_size, stripes }, workers: 3 }
-  var model = Model.new(slots, cluster_size)
+  swap = with_reserve(device(slots, cluster_size, stripes, workers: 3), reserving)
+  var model = Model.new(slots, cluster_size, swap.layout.reserved)
   with Shards = swap.new_shards() {
     for (worker, request) in steps {
       before = swap.snapshot()
@@ -306,13 +349,41 @@ test "a huge page takes the first full-sized cluster that its worker would draw"
   }
 }
 
+test "the unreserved clusters are drawn as they would be on a device with no others" (
+  clusters: Few,
+  cluster_size: Few,
+  stripes: Few,
+  reserved: Few,
+  steps: List<(WorkerNumber, Request)>,
+) {
+  plain = device(clusters * cluster_size, cluster_size, stripes, workers: 3)
+  larger = device((clusters + reserved) * cluster_size, cluster_size, stripes, workers: 3)
+  swap = with_reserve(larger, reserved)
+  ordinary = steps.filter(((_, request)) => request is not :huge(_) | :inspect)
+  answers = with Shards = plain.new_shards() {
+    ordinary.map(((worker, request)) => perform(plain, worker, request))
+  }
+
+  with Shards = swap.new_shards() {
+    for at, (worker, request) in ordinary {
+      if answers[at] is :device_full { break }
+      expect perform(swap, worker, request) == answers[at]
+
+      // Nor do the huge pages that come and go in the reserve make a difference.
+      first = swap.huge(worker) else panic("the reserve is free")
+      for slot in first..first + cluster_size { expect swap.free(worker, ann, slot) == :freed }
+    }
+  }
+}
+
 test "each lock that a worker takes is counted, as its own or as shared" (
   slots: SlotCount,
   cluster_size: Few,
   stripes: Few,
+  reserving: Reserving,
   steps: List<(WorkerNumber, Request)>,
 ) {
-  swap = Swap { layout: Layout { slots, cluster_size, stripes }, workers: 3 }
+  swap = with_reserve(device(slots, cluster_size, stripes, workers: 3), reserving)
   var workers = List.filled_by(3, number => swap.worker(number)), own_frees = 0, huge_locks = 0
   with Shards = swap.new_shards() {
     for (number, request) in steps {
@@ -368,6 +439,8 @@ const cramped_devices: List<Swap> = [
   device(3, cluster_size: 4, stripes: 3, workers: 3),  // one cluster, and stripes with none
   device(6, cluster_size: 2, stripes: 1, workers: 3),  // one lock over the pool
   device(9, cluster_size: 3, stripes: 3, workers: 4),  // more workers than clusters
+  with_reserve(device(5, cluster_size: 2, stripes: 2, workers: 3), 1),
+  with_reserve(device(4, cluster_size: 2, stripes: 2, workers: 3), 2),  // nothing unreserved
 ]
 
 // Runs each worker's requests on a thread of its own, and expects that some order of all the calls
@@ -382,7 +455,7 @@ fn expect_sequential(swap: Swap, scripts: [List<Request>]) {
 
     calls = concurrency_check.merge(record + [[recorded_call(swap, 0, :inspect)]])
     expect calls.all(call => call.result is not none)
-    start = Model.new(slots, swap.layout.cluster_size)
+    start = Model.new(slots, swap.layout.cluster_size, swap.layout.reserved)
     violation = concurrency_check.find_violation(start, calls, (edit model, call) => {
       call.result is some(answer) and model.accepts(call.request, answer)
     })
@@ -411,9 +484,11 @@ test "concurrent calls match some sequential order on any small device" (
   slots: SlotCount,
   cluster_size: Few,
   stripes: Few,
+  reserving: Reserving,
   scripts: Scripts,
 ) {
-  expect_sequential(device(slots, cluster_size, stripes, scripts.size), scripts)
+  swap = with_reserve(device(slots, cluster_size, stripes, scripts.size), reserving)
+  expect_sequential(swap, scripts)
 }
 
 test "frees that chase a moving cluster match some sequential order" {
@@ -435,6 +510,15 @@ test "huge pages that race with draws, frees and give-backs match some sequentia
     [:allocate(:ann), :free(:ann, 0), :give_back, :allocate(:ann), :inspect],
     [:allocate(:ann), :free(:ann, 2), :huge(:bo), :free(:bo, 0), :free(:bo, 1)],
     [:huge(:bo), :inspect, :huge(:ann), :huge(:ann)],
+  ])
+}
+
+test "pages that race with a reserved cluster's coming free match some sequential order" {
+  swap = with_reserve(device(3, cluster_size: 1, stripes: 2, workers: 3), each(1, 2))
+  expect_sequential(swap, [
+    [:huge(:ann), :free(:ann, 2), :inspect, :huge(:ann), :free(:ann, 1)],
+    [:huge(:bo), :huge(:bo), :free(:bo, 2)],
+    [:allocate(:ann), :allocate(:ann), :free(:ann, 0), :allocate(:ann)],
   ])
 }
 
