@@ -49,6 +49,7 @@ data Options {
   seed: Int?,  // seed for the workers' random choices (by default 1)
   replay: cli.FileOrDash?,  // a paging trace to run instead of the random load
   answers: Bool,  // print the answer to each of the trace's events instead of the report
+  reserve: Int?,  // full-sized clusters that a replay sets aside for huge pages (by default 0)
 }
   where workers + stripe_count(stripes, workers) <= most_shards,
     "--workers and --stripes (up to 16 by default) can't add up to more than 256",
@@ -56,7 +57,10 @@ data Options {
     replay is none or fill is none, "--fill can't be given with --replay",
     replay is none or batch is none, "--batch can't be given with --replay",
     replay is none or seed is none, "--seed can't be given with --replay",
-    replay is not none or not answers, "--answers needs --replay"
+    replay is not none or not answers, "--answers needs --replay",
+    replay is not none or reserve is none, "--reserve needs --replay",
+    0 <= (reserve else 0) <= slots / cluster_size,
+    "--reserve has to be from 0 to the number of full-sized clusters"
 
 Options is cli.Cli
 
@@ -66,9 +70,11 @@ fn stripe_count(asked: ShardCount?, workers: ShardCount) -> ShardCount {
 
 fn Options.swap(self) -> Swap {
   claim never panics
+  claim result.layout.reserved == (@reserve else 0)
 
   stripes = stripe_count(@stripes, @workers)
-  Swap { layout: Layout { slots: @slots, cluster_size: @cluster_size, stripes }, workers: @workers }
+  layout = Layout { slots: @slots, cluster_size: @cluster_size, stripes, reserved: @reserve else 0 }
+  Swap { layout, workers: @workers }
 }
 
 fn Options.load(self) -> Load {

@@ -75,6 +75,7 @@ test "the random load has its defaults" {
     seed: none,
     replay: none,
     answers: false,
+    reserve: none,
   }
 
   expect options.load() == Load { operations: 1_000_000, fill: 90, batch: 32, seed: 1 }
@@ -478,5 +479,199 @@ test "answers can't be asked for without a trace" with scenarios {
     result = run_command("--answers --slots 8 --operations 1")
     expect result.exit_code == 2 and result.stdout == ""
     expect result.stderr.contains("--answers needs --replay")
+  })
+}
+
+test "a huge page takes the reserved cluster first, which stays reserved" with scenarios {
+  expect_answers("--workers 1 --slots 12 --cluster-size 4 --reserve 1", [
+    ("0 huge 1 h", "slots 8-11"),
+    ("0 out 1 a", "slot 0"),
+    ("0 huge 1 i", "slots 4-7"),
+    ("0 huge 1 j", "refused: no whole cluster"),
+    ("0 in 1 h", "freed 4"),
+    ("0 in 1 i", "freed 4"),
+    ("0 huge 2 h", "slots 8-11"),
+    ("0 huge 2 i", "slots 4-7"),
+  ])
+}
+
+test "a worker comes to a partly used cluster before a reserved one" with scenarios {
+  expect_answers("--workers 1 --slots 12 --cluster-size 4 --reserve 1", [
+    ("0 out 1 a", "slot 0"),
+    ("0 out 1 b", "slot 1"),
+    ("0 out 1 c", "slot 2"),
+    ("0 out 1 d", "slot 3"),
+    ("0 out 1 e", "slot 4"),
+    ("0 out 1 f", "slot 5"),
+    ("0 out 1 g", "slot 6"),
+    ("0 out 1 h", "slot 7"),
+    ("0 in 1 b", "freed 1"),
+    ("0 out 1 i", "slot 1"),
+    ("0 huge 2 h", "slots 8-11"),
+    ("0 out 1 j", "refused: device full"),
+  ])
+}
+
+test "the short cluster isn't reserved" with scenarios {
+  expect_answers("--workers 1 --slots 10 --cluster-size 4 --reserve 1", [
+    ("0 out 1 a", "slot 0"),
+    ("0 out 1 b", "slot 1"),
+    ("0 out 1 c", "slot 2"),
+    ("0 out 1 d", "slot 3"),
+    ("0 out 1 e", "slot 8"),
+    ("0 out 1 f", "slot 9"),
+    ("0 huge 2 h", "slots 4-7"),
+    ("0 exit 1", "freed 6"),
+    ("0 huge 2 i", "slots 0-3"),
+  ])
+}
+
+test "a worker passes over its own stripe's reserved cluster, and any worker's huge page finds it"
+    with scenarios {
+  expect_answers("--workers 2 --slots 8 --cluster-size 2 --reserve 1", [
+    ("0 huge 1 h", "slots 6-7"),
+    ("1 out 2 a", "slot 2"),
+    ("1 out 2 b", "slot 3"),
+    ("0 exit 1", "freed 2"),
+    ("1 out 2 c", "slot 0"),
+    ("0 out 3 a", "slot 4"),
+    ("0 huge 1 h", "slots 6-7"),
+    ("1 huge 1 i", "refused: no whole cluster"),
+  ])
+}
+
+test "among reserved clusters, a huge page begins at its worker's stripe" with scenarios {
+  expect_answers("--workers 2 --slots 16 --cluster-size 4 --reserve 2", [
+    ("1 huge 1 h", "slots 12-15"),
+    ("1 huge 1 i", "slots 8-11"),
+    ("1 huge 1 j", "slots 4-7"),
+    ("0 exit 1", "freed 12"),
+    ("0 huge 2 h", "slots 8-11"),
+    ("0 huge 2 i", "slots 12-15"),
+    ("0 out 2 a", "slot 0"),
+    ("0 in 2 a", "freed 1"),
+    ("1 huge 2 j", "slots 4-7"),
+    ("1 huge 2 k", "slots 0-3"),
+  ])
+}
+
+test "the device isn't full while a reserved slot is free" with scenarios {
+  expect_answers("--workers 1 --slots 4 --cluster-size 2 --reserve 1", [
+    ("0 out 1 a", "slot 0"),
+    ("0 out 1 b", "slot 1"),
+    ("0 out 2 a", "slot 2"),
+    ("0 huge 3 h", "refused: no whole cluster"),
+    ("0 in 1 a", "freed 1"),
+    ("0 out 1 a", "slot 0"),
+    ("0 out 2 b", "slot 3"),
+    ("0 out 2 c", "refused: device full"),
+    ("0 exit 2", "freed 2"),
+    ("0 exit 1", "freed 2"),
+    ("0 huge 3 h", "slots 2-3"),
+  ])
+}
+
+test "with every cluster reserved, each ordinary page is a recall and a draw" with scenarios {
+  with_tool(() => {
+    input = "0 out 1 a\n1 out 1 b\n"
+    report = run_command("--replay - --slots 8 --cluster-size 4 --reserve 2", input: input).stdout
+    for (label, count) in [
+      ("ordinary pages out", "2"),
+      ("recalls under pressure", "2"),
+      ("drawn wholly free", "1"),
+      ("drawn partly used", "1"),
+      ("cached", "0"),
+      ("wholly free clusters", "1"),
+    ] {
+      expect figure(report, label) == count
+    }
+  })
+}
+
+test "the report shows the reserve, whose clusters count like any others" with scenarios {
+  expected = """
+    Device
+      slots                                       16
+      clusters                                     4
+      stripes                                      1
+      workers                                      1
+      reserved clusters                            2
+
+    Trace
+      events                                       2
+      ordinary pages out                           2
+      refused, as the device was full              0
+      huge pages out                               0
+      refused, with no whole cluster               0
+      slots freed                                  0
+      other events refused                         0
+
+    Contention
+      allocations served locally                   1    50.0%
+      shared locks taken                           2
+
+    Clusters moved
+      drawn wholly free                            1
+      drawn partly used                            0
+      recalls under pressure                       0
+      given back in recalls                        0
+
+    Slots at the end
+      allocated                                    2    12.5%
+      cached                                       2    12.5%
+      free                                        12    75.0%
+
+    Fragmentation
+      wholly free clusters                         3
+      partly used clusters                         0
+      full clusters                                0
+      cached clusters                              1
+      runs of unallocated slots                    1
+      longest run                                 14
+      free slots that are scattered             0.0%
+
+    Slots lost to partial clusters
+      in caches                                    2    12.5%
+      in the pool                                  0     0.0%
+      in all                                       2    12.5%
+
+    """
+
+  with_tool(() => {
+    arguments = "--replay - --workers 1 --slots 16 --cluster-size 4 --reserve 2"
+    result = run_command(arguments, input: "0 out 1 a\n0 out 1 b\n")
+    expect result == CommandResult { stdout: expected }
+  })
+}
+
+test "a reserve of 0 changes nothing" with scenarios {
+  arguments = "--replay - --workers 3 --slots 12 --cluster-size 4" + each("", " --answers")
+  with_tool(() => {
+    expect run_command("{arguments} --reserve 0", input: huge_trace)
+      == run_command(arguments, input: huge_trace)
+  })
+}
+
+test "a reserve has to be from 0 to the number of full-sized clusters" with scenarios {
+  arguments = each(
+    "--slots 10 --reserve 3",
+    "--slots 3 --reserve 1",
+    "--slots 10 --reserve -1",
+    "--slots 10 --reserve {Int.max_value()}",
+    "--slots 10 --reserve 99999999999999999999",
+    "--slots 10 --reserve some",
+  )
+
+  with_tool(() => {
+    result = run_command("--replay - --cluster-size 4 {arguments}")
+    expect result.exit_code == 2 and result.stdout == "" and result.stderr.contains("--reserve")
+  })
+}
+
+test "a reserve can't be given without a trace, whatever its size" with scenarios {
+  with_tool(() => {
+    result = run_command("--reserve {each(1, 0, -1, 9999)}")
+    expect result.exit_code == 2 and result.stdout == ""
+    expect result.stderr.contains("--reserve needs --replay")
   })
 }
