@@ -95,6 +95,16 @@ pub spec fn Device.is_unused_cluster(self, first: Slot) -> Bool {
   }
 }
 
+pub spec fn Device.pools_wanted(self, stripe: Int, zone: Zone, want: Want) -> Bool {
+  any entry in @entries_in(stripe) {
+    is_wanted(entry, want) and is_in(entry, @swap.layout.reserve(), zone)
+  }
+}
+
+spec fn Device.pools_slot(self, stripe: Int, zone: Zone) -> Bool {
+  @pools_wanted(stripe, zone, :wholly_free) or @pools_wanted(stripe, zone, :partly_used)
+}
+
 pub spec fn Device.pools_whole(self, stripe: Int, zone: Zone) -> Bool {
   any entry in @entries_in(stripe) {
     is_whole(entry, @swap.layout.cluster_size) and is_in(entry, @swap.layout.reserve(), zone)
@@ -181,9 +191,8 @@ pub proof fn nothing_to_lend_leaves_no_slot(device: Device, slot: Slot) {
   require device.is_sound(), slot < device.swap.layout.slots
   require every worker in 0..device.swap.workers { device.cached_by(worker) is none }
   require every stripe in 0..device.swap.layout.stripes {
-    every entry in device.entries_in(stripe) {
-      not is_wanted(entry, :wholly_free) and not is_wanted(entry, :partly_used)
-    }
+    not device.pools_slot(stripe, :general)
+      and if device.swap.layout.has_reserve() { not device.pools_slot(stripe, :reserved) }
   }
 
   claim device.holder_of(slot) is not none
@@ -193,7 +202,8 @@ pub proof fn nothing_to_lend_leaves_no_slot(device: Device, slot: Slot) {
 pub proof fn nothing_whole_leaves_no_cluster(device: Device, first: Slot) {
   require device.is_sound()
   require every stripe in 0..device.swap.layout.stripes {
-    not device.pools_whole(stripe, :reserved) and not device.pools_whole(stripe, :general)
+    not device.pools_whole(stripe, :general)
+      and if device.swap.layout.has_reserve() { not device.pools_whole(stripe, :reserved) }
   }
 
   require every worker in 0..device.swap.workers { not device.caches_whole(worker) }

@@ -35,6 +35,8 @@ pub fn Reserve.zone_of(self, slot: Slot) -> Zone {
   if @start <= slot < @end { :reserved } else { :general }
 }
 
+pub fn Layout.has_reserve(self) -> Bool { @reserved > 0 }
+
 pub fn Layout.reserve(self) -> Reserve {
   // A cluster is reserved exactly if it's full-sized, and fewer than `reserved` such come after it.
   claim every number in 0..@cluster_count() {

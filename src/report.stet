@@ -43,7 +43,7 @@ fn device_section(swap: Swap) -> Text {
     + row("clusters", swap.layout.cluster_count())
     + row("stripes", swap.layout.stripes)
     + row("workers", swap.workers)
-    + if swap.layout.reserved > 0 { row("reserved clusters", swap.layout.reserved) } else { "" }
+    + if swap.layout.has_reserve() { row("reserved clusters", swap.layout.reserved) } else { "" }
 }
 
 fn load_section(load: Load, tally: Tally, elapsed: Duration) -> Text {

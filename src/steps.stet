@@ -5,7 +5,7 @@
 part of swap
 
 import ./device { Device, whole_entry_is_unused }
-import ./stripe { is_in, is_wanted, is_whole }
+import ./stripe { is_whole }
 
 // Whether every slot but `changed` has the holder that it had.
 spec fn keeps_holders(before: Device, after: Device, changed: Slot?) -> Bool {
@@ -86,9 +86,7 @@ pub fn draw_step(
   proved require device.is_sound() and worker.swap == device.swap
   claim device.is_sound()
   claim follows_allocation(old device, device, caller, result)
-  claim (result is not none) == any entry in (old device).entries_in(stripe) {
-    is_wanted(entry, want) and is_in(entry, device.swap.layout.reserve(), zone)
-  }
+  claim (result is not none) == (old device).pools_wanted(stripe, zone, want)
 
   with Shards = edit device { worker.draw(stripe, zone, want, caller) }
 }

@@ -186,7 +186,8 @@ fn Worker.recall(edit self, caller: Caller) -> Slot? {
 
   claim before Worker.allocate_reserved { had_no_slot(:general, old @swap.layout.stripes) }
   claim if result is none {
-    had_no_slot(:general, @swap.layout.stripes) and had_no_slot(:reserved, @swap.layout.stripes)
+    had_no_slot(:general, @swap.layout.stripes)
+      and if @swap.layout.has_reserve() { had_no_slot(:reserved, @swap.layout.stripes) }
   }
 
   @traffic.recalls += 1
@@ -203,7 +204,7 @@ fn Worker.recall(edit self, caller: Caller) -> Slot? {
       }
     }
 
-    @allocate_reserved(caller)
+    if @swap.layout.has_reserve() { @allocate_reserved(caller) } else { none }
   }
 }
 
@@ -297,7 +298,7 @@ pub fn Worker.allocate_huge(edit self, caller: Caller) -> Span? {
   claim if result is none { Worker.huge_from_anywhere returned none }
 
   // Only the step that holds every lock can know that no stripe has a reserved cluster to give.
-  zone: Zone = if @swap.layout.reserved > 0 { :reserved } else { :general }
+  zone: Zone = if @swap.layout.has_reserve() { :reserved } else { :general }
   for step in 0..@swap.layout.stripes {
     stripe = @stripe_to_try(step)
     asked = @traffic.shared_locks.ask_for_lock()
@@ -326,16 +327,16 @@ fn Worker.huge_from_anywhere(self, caller: Caller) -> Span? {
 
   // No other cluster is tried until every stripe has been asked for a reserved one.
   claim before Swap.huge_from_stripe(zone: asked) {
-    asked is :reserved or zone_had_no_huge(:reserved, @swap.layout.stripes)
+    asked is :reserved or reserve_had_no_huge(@swap.layout)
   }
 
   // No cache is tried until every stripe has been, or before those of lower-numbered workers.
   claim before Swap.huge_from_cache(worker: number) {
-    pool_had_no_huge(@swap.layout.stripes) and caches_had_no_huge(number)
+    pool_had_no_huge(@swap.layout) and caches_had_no_huge(number)
   }
 
   claim if result is none {
-    pool_had_no_huge(@swap.layout.stripes) and caches_had_no_huge(@swap.workers)
+    pool_had_no_huge(@swap.layout) and caches_had_no_huge(@swap.workers)
   }
 
   // Just the cache whose cluster is taken is emptied.
@@ -347,7 +348,7 @@ fn Worker.huge_from_anywhere(self, caller: Caller) -> Span? {
     Swap.send_home(worker: number) called
   }
 
-  if @huge_from_pool(:reserved, caller) is some(span) { return span }
+  if @swap.layout.has_reserve() and @huge_from_pool(:reserved, caller) is some(span) { return span }
   if @huge_from_pool(:general, caller) is some(span) { return span }
 
   for other in 0..@swap.workers {
@@ -377,8 +378,12 @@ fn Worker.huge_from_pool(self, zone: Zone, caller: Caller) -> Span? {
   none
 }
 
-spec fn pool_had_no_huge(stripes: Int) -> Bool {
-  zone_had_no_huge(:reserved, stripes) and zone_had_no_huge(:general, stripes)
+spec fn pool_had_no_huge(layout: Layout) -> Bool {
+  reserve_had_no_huge(layout) and zone_had_no_huge(:general, layout.stripes)
+}
+
+spec fn reserve_had_no_huge(layout: Layout) -> Bool {
+  if layout.has_reserve() { zone_had_no_huge(:reserved, layout.stripes) }
 }
 
 spec fn zone_had_no_huge(asked: Zone, stripes: Int) -> Bool {
