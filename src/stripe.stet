@@ -100,6 +100,13 @@ pub fn Stripe.new(spans: [Span], reserve: Reserve) -> Stripe {
   // These are lent from the end, so a new device fills from its start.
   var listings = Listings {}
   for index, span in reverse spans {
+    invariant every zone: Zone {
+      listings.of(zone).partly_used.is_empty() and every i: Int {
+        listings.of(zone).wholly_free.has(i)
+          == (index <= i < spans.size and reserve.zone_of(spans[i].first) == zone)
+      }
+    }
+
     listings.of(reserve.zone_of(span.first)).wholly_free.add(index)
   }
 
