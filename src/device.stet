@@ -87,6 +87,8 @@ pub spec fn Device.holder_of(self, slot: Slot) -> Caller? {
   try cluster.holders.get(slot - cluster.first)
 }
 
+pub spec fn Device.zone_of(self, slot: Slot) -> Zone { @swap.layout.reserve().zone_of(slot) }
+
 // Whether a full-sized cluster starts at this slot, and nobody holds any of its slots.
 pub spec fn Device.is_unused_cluster(self, first: Slot) -> Bool {
   size = @swap.layout.cluster_size
@@ -198,6 +200,26 @@ pub proof fn nothing_to_lend_leaves_no_slot(device: Device, slot: Slot) {
   claim device.holder_of(slot) is not none
 }
 
+// This is what a recall finds, before it lets an ordinary page have a reserved slot.
+pub proof fn only_reserved_slots_are_left(device: Device, slot: Slot) {
+  require device.is_sound(), slot < device.swap.layout.slots
+  require every worker in 0..device.swap.workers { device.cached_by(worker) is none }
+  require every stripe in 0..device.swap.layout.stripes { not device.pools_slot(stripe, :general) }
+  claim device.holder_of(slot) is not none or device.zone_of(slot) is :reserved
+}
+
+// This is what `Worker.huge_from_anywhere` finds, before it takes any other cluster or refuses.
+pub proof fn no_reserved_cluster_is_free(device: Device, first: Slot) {
+  require device.is_sound(), device.zone_of(first) is :reserved
+  require every stripe in 0..device.swap.layout.stripes {
+    not device.pools_whole(stripe, :reserved)
+  }
+
+  claim not (device.is_unused_cluster(first) and device.entry_for(first) is some(:pooled(_)))
+
+  if device.is_unused_cluster(first) { unused_cluster_is_whole(device, first) }
+}
+
 // This is what `Worker.huge_from_anywhere` finds, if it refuses.
 pub proof fn nothing_whole_leaves_no_cluster(device: Device, first: Slot) {
   require device.is_sound()
@@ -209,10 +231,18 @@ pub proof fn nothing_whole_leaves_no_cluster(device: Device, first: Slot) {
   require every worker in 0..device.swap.workers { not device.caches_whole(worker) }
   claim not device.is_unused_cluster(first)
 
+  if device.is_unused_cluster(first) { unused_cluster_is_whole(device, first) }
+}
+
+proof fn unused_cluster_is_whole(device: Device, first: Slot) {
+  require device.is_sound(), device.is_unused_cluster(first)
+  claim device.entry_for(first) is some(entry)
+    and device.cluster_of(entry) is some(cluster)
+    and cluster.first == first
+    and is_whole(:pooled(cluster), device.swap.layout.cluster_size)
+
   spec layout = device.swap.layout
-  if device.is_unused_cluster(first)
-      and device.entry_for(first) is some(entry)
-      and device.cluster_of(entry) is some(cluster) {
+  if device.entry_for(first) is some(entry) and device.cluster_of(entry) is some(cluster) {
     spec home = layout.home_of(first)
     fitting_span_is_aligned(layout, home.stripe, home.index, cluster.first, cluster.holders.size)
     prove every offset, holder in cluster.holders { holder is none } by {

@@ -44,6 +44,8 @@ pub fn Layout.reserve(self) -> Reserve {
       == ((number + 1) * @cluster_size <= @slots < (number + 1 + @reserved) * @cluster_size)
   }
 
+  claim result.start % @cluster_size == 0 and result.end % @cluster_size == 0
+
   full_sized = @slots / @cluster_size
   Reserve { start: (full_sized - @reserved) * @cluster_size, end: full_sized * @cluster_size }
 }

@@ -87,6 +87,7 @@ pub fn draw_step(
   claim device.is_sound()
   claim follows_allocation(old device, device, caller, result)
   claim (result is not none) == (old device).pools_wanted(stripe, zone, want)
+  claim if result is some(slot) { device.zone_of(slot) == zone }
 
   with Shards = edit device { worker.draw(stripe, zone, want, caller) }
 }
@@ -125,6 +126,7 @@ pub fn huge_from_stripe_step(
   claim device.is_sound()
   claim follows_huge(old device, device, caller, result)
   claim (result is not none) == (old device).pools_whole(stripe, zone)
+  claim if result is some(span) { device.zone_of(span.first) == zone }
   claim every worker in 0..device.swap.workers {
     identical(device.cached_by(worker), (old device).cached_by(worker))
   }

@@ -73,6 +73,9 @@ pub inline fn Worker.allocate(edit self, caller: Caller) -> Slot? {
     Worker.is_device_full returned true or Worker.recall returned none
   }
 
+  // A search draws no reserved cluster, and a recall only does so when there's no other.
+  claim never uses Worker.draw except [Worker.search, Worker.recall]
+
   // Nothing but the worker's own cache is touched, unless that has no slot to give.
   claim before Shards.allocate_cached(key, _) { key == old @cache }
   claim before Worker.refill { Shards.allocate_cached returned none }
@@ -148,6 +151,7 @@ fn Worker.stripe_to_try(self, step: Size) -> Size { (@number + step) % @swap.lay
 // Draws an unreserved cluster of this kind from the first stripe that has one.
 fn Worker.search(edit self, want: Want, caller: Caller) -> Slot? {
   claim every Worker.draw returned slot { slot is none or slot == result }
+  claim before Worker.draw(zone: tried) { tried is :general }
 
   for step in 0..@swap.layout.stripes {
     invariant every Worker.draw returned slot { slot is none }
@@ -179,12 +183,16 @@ fn Worker.can_draw(edit self, stripe: Size, want: Want) -> Bool {
 fn Worker.recall(edit self, caller: Caller) -> Slot? {
   claim every Worker.draw returned slot { slot is none or slot == result }
 
-  // Every cache is emptied first, and then every stripe is asked for each kind of cluster.
+  // Every cache is emptied first, and then every stripe is asked for each kind of cluster, with
+  // the reserved ones last.
   claim before Worker.draw {
     every other in 0..old @swap.workers { Swap.send_home(worker: other) called }
   }
 
-  claim before Worker.allocate_reserved { had_no_slot(:general, old @swap.layout.stripes) }
+  claim before Worker.draw(zone: tried) {
+    tried is :general or had_no_slot(:general, old @swap.layout.stripes)
+  }
+
   claim if result is none {
     had_no_slot(:general, @swap.layout.stripes)
       and if @swap.layout.has_reserve() { had_no_slot(:reserved, @swap.layout.stripes) }
@@ -296,6 +304,11 @@ pub fn Worker.allocate_huge(edit self, caller: Caller) -> Span? {
   }
 
   claim if result is none { Worker.huge_from_anywhere returned none }
+
+  // No other cluster is tried until every stripe has been asked for a reserved one.
+  claim before Swap.huge_from_stripe(zone: tried) {
+    tried is :reserved or reserve_had_no_huge(old @swap.layout)
+  }
 
   // Only the step that holds every lock can know that no stripe has a reserved cluster to give.
   zone: Zone = if @swap.layout.has_reserve() { :reserved } else { :general }
