@@ -91,8 +91,8 @@ fn are_draws_private() -> Bool {
 }
 
 // A huge page that its worker's stripe can serve needs no other lock.
-fn are_huge_pages_private() -> Bool {
-  swap = Swap { layout: Layout { slots: 100, cluster_size: 1, stripes: 2 }, workers: 2 }
+fn are_huge_pages_private(reserved: Size) -> Bool {
+  swap = Swap { layout: Layout { slots: 100, cluster_size: 1, stripes: 2, reserved }, workers: 2 }
   with Shards = swap.new_shards() {
     runs_beside([1, 2, 3], () => {
       var worker = swap.worker(0)
@@ -222,7 +222,7 @@ fn main() -> u8 {
     return 1
   }
 
-  if not are_huge_pages_private() {
+  if not are_huge_pages_private(reserved: 0) or not are_huge_pages_private(reserved: 50) {
     Log.line("a worker needed more than its stripe for a huge page")
     return 1
   }

@@ -44,6 +44,25 @@ for answers in '' --answers; do
   cmp first out
 done
 
+# Ordinary pages keep the device half full, and up to 40 huge ones come and go. A reserve of 40
+# leaves none of them refused.
+awk 'BEGIN {
+  for (i = 0; i < 1500000; i++) {
+    worker = int(rand() * 4); is_out = rand() < 0.5
+    if (rand() < 0.002) print worker, (is_out ? "huge" : "in"), 1, int(rand() * 40)
+    else print worker, (is_out ? "out" : "in"), 0, int(rand() * 250000)
+  }
+}' > half.trace
+replay half.trace
+grep -q '^  refused, with no whole cluster  *[1-9]' out || fail "the trace needs no reserve"
+replay half.trace --reserve 40
+expect 'reserved clusters' 40
+expect 'refused, with no whole cluster' 0
+
+# With every cluster reserved, the ordinary pages still get their slots.
+replay half.trace --reserve 1024
+expect 'refused, as the device was full' 0
+
 # An answer is printed without waiting for the rest of the trace.
 mkfifo events answers
 timeout 60 "$PROGRAM" --replay events --answers > answers &
