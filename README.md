@@ -8,13 +8,14 @@ slots lost to partial clusters.
 
 ## Running it
 
-    stet build                             # writes tmp/main
-    tmp/main                               # 4 workers keep 262,144 slots about 90% full
-    tmp/main --fill 20                     # with room to spare, only whole clusters are drawn
-    tmp/main --fill 120                    # the device runs out, so clusters keep being recalled
-    tmp/main --stripes 1                   # one lock over the whole pool
-    tmp/main --stripes 1 --cluster-size 1  # and nothing to cache, so everything takes that lock
-    tmp/main --replay day.trace            # your own trace, in place of the random load
+    stet build                                # writes tmp/main
+    tmp/main                                  # 4 workers keep 262,144 slots about 90% full
+    tmp/main --fill 20                        # with room to spare, only whole clusters are drawn
+    tmp/main --fill 120                       # the device runs out, so clusters keep being recalled
+    tmp/main --stripes 1                      # one lock over the whole pool
+    tmp/main --stripes 1 --cluster-size 1     # and nothing to cache, so everything takes that lock
+    tmp/main --replay day.trace               # your own trace, in place of the random load
+    tmp/main --replay day.trace --reserve 40  # with 40 clusters set aside for huge pages
     tmp/main --help
 
 A worker's *share* is slots × fill ÷ 100 ÷ workers, rounded down, and at least 1. Workers allocate
@@ -63,6 +64,20 @@ A trace of 30 million events takes 6 to 22 seconds. Besides the device and the l
 needs about 70 bytes for each page that's out, if its name is short, and 80 more for each process
 that has any.
 
+### Reserving clusters
+
+`--reserve N` sets the N highest-numbered full-sized clusters aside for huge pages, for the whole
+replay. N is from 0, the default, to the number of full-sized clusters, and it needs `--replay`.
+
+A huge page takes a wholly free reserved cluster ahead of any other, beginning at its worker's
+stripe, and goes on as above if there's none. Workers pass over the reserved clusters, and come
+sooner to a recall and to partly used ones. **An ordinary page still gets a reserved slot if every
+other slot is allocated,** since the device isn't full. That takes a recall for each such page, and
+the cluster stays in the pool.
+
+If N is above 0, the report's Device section ends with `reserved clusters`. In every other figure
+they count like any others.
+
 ## Reading the report
 
 - **Contention.** A shared lock is a stripe's or another worker's, and locks that are taken
@@ -85,8 +100,9 @@ its home stripe (src/stripe.stet) or in one cache, and moves in one step under b
 (src/swap.stet). A free looks in the worker's own cache, then asks the stripe, and follows the
 cluster to another cache if it's lent. To find that the device is full, a worker reads every stripe
 twice, one at a time. A huge page tries one stripe at a time, and takes every lock only if none of
-them has a cluster for it. src/load.stet is the load generator. src/replay.stet runs a trace, whose
-lines src/trace.stet reads, and src/pages.stet keeps the pages that are out.
+them has a cluster for it, which has to be a reserved one if there's a reserve. src/load.stet is the
+load generator. src/replay.stet runs a trace, whose lines src/trace.stet reads, and src/pages.stet
+keeps the pages that are out.
 
 ## What's proved, and what isn't
 
@@ -99,7 +115,10 @@ in any order (src/steps.stet and src/device.stet):
   clusters add up to the device's size. On a new device, nobody holds any slot.
 - A single slot that's handed out had no holder and becomes the caller's. No other changes hands.
 - A huge page gets just the slots of one full-sized cluster, none of which had a holder, or the step
-  changes nothing. It succeeds exactly when that stripe or cache has such a cluster.
+  changes nothing. It succeeds exactly when that stripe or cache has such a cluster, which in a
+  stripe has to be reserved or unreserved, as the step asks.
+- The reserved clusters are the highest-numbered full-sized ones, as many as were asked for, and
+  stay so. A step that asks a stripe for a reserved cluster, or an unreserved one, gets no other.
 - A free is accepted exactly when that caller holds the slot, wherever its cluster is. Any other
   free is refused and changes nothing.
 - A cluster is taken back, unchanged, at the place that it was lent from.
@@ -116,6 +135,11 @@ in any order (src/steps.stet and src/device.stet):
 - A huge page is only refused after every stripe and every cache had no cluster for it. On a device
   in that state, every full-sized cluster has a slot allocated. The caches are only tried after the
   whole pool, lowest first, and just the one whose cluster is taken is emptied.
+- With a reserve, a huge page only tries another cluster, or is refused, after every stripe had no
+  reserved one for it. On a device in that state, no reserved cluster in the pool is unused.
+- An ordinary page only draws a reserved cluster after a recall emptied every cache and found no
+  other to draw. On a device in that state, every unreserved slot is held. The worker's cache is
+  then emptied again.
 - A replay answers "already out" or "not out" exactly when its list of pages says so, and then
   allocates and frees nothing. Keeping that list is only tested.
 - A stripe's part of a snapshot has every cluster that it hasn't lent. A snapshot passes the audit
@@ -144,7 +168,10 @@ the one that gives a cluster back is proved never to panic.
   thread holds the locks just as the worker asks (test/locks.stet).
 - That the pieces about a refusal fit together, so that "full" is only said of a device that was
   full at one moment, and likewise "no whole cluster". The simulated threads ask for huge pages too.
-- Which cluster is drawn or goes to a huge page, when clusters are recalled, and gathering a
+- That the pieces about the reserve fit together, so that a huge page never misses a wholly free
+  reserved cluster, and an ordinary page never gets a reserved slot while there's another. The plain
+  model has both rules, and the simulated threads run with a reserve too.
+- The order in which clusters are drawn or go to huge pages, when they're recalled, and gathering a
   snapshot from the shards.
 - That 240 real threads on a full device finish in time (test/run.sh).
 - Reading a trace, a replay's other answers and counts, and the order of its frees. Generated traces
