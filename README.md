@@ -115,10 +115,10 @@ in any order (src/steps.stet and src/device.stet):
   clusters add up to the device's size. On a new device, nobody holds any slot.
 - A single slot that's handed out had no holder and becomes the caller's. No other changes hands.
 - A huge page gets just the slots of one full-sized cluster, none of which had a holder, or the step
-  changes nothing. It succeeds exactly when that stripe or cache has such a cluster, which in a
-  stripe has to be reserved or unreserved, as the step asks.
+  changes nothing. The step never misses such a cluster where it looks: in one cache, or among one
+  stripe's reserved or unreserved clusters.
 - The reserved clusters are the highest-numbered full-sized ones, as many as were asked for, and
-  stay so. A step that asks a stripe for a reserved cluster, or an unreserved one, gets no other.
+  stay so. A stripe never gives a reserved cluster when asked for an unreserved one, or the reverse.
 - A free is accepted exactly when that caller holds the slot, wherever its cluster is. Any other
   free is refused and changes nothing.
 - A cluster is taken back, unchanged, at the place that it was lent from.
@@ -129,28 +129,32 @@ in any order (src/steps.stet and src/device.stet):
 - A stripe counts a cluster as wholly free exactly when it has the cluster and nobody holds any of
   its slots. It lends a kind of cluster exactly when it has one, and a cluster refuses to allocate
   only when it's full.
-- A single slot is only refused after two matching looks that found every stripe full, or a recall
-  that emptied every cache and found nothing to draw. On a device in either state, every slot is
-  held. A full stripe doesn't change without raising the stamp that the looks compare.
+- A single slot is only refused after every stripe was found full twice, or a recall emptied every
+  cache and found nothing to draw. On a device in either state, every slot is held. The two looks
+  compare a counter, which goes up if a full stripe changes.
 - A huge page is only refused after every stripe and every cache had no cluster for it. On a device
-  in that state, every full-sized cluster has a slot allocated. The caches are only tried after the
-  whole pool, lowest first, and just the one whose cluster is taken is emptied.
-- With a reserve, a huge page only tries another cluster, or is refused, after every stripe had no
-  reserved one for it. On a device in that state, no reserved cluster in the pool is unused.
+  in that state, every full-sized cluster has a slot allocated.
+- With a reserve, a huge page only takes an unreserved cluster from the pool, or is refused, after
+  every stripe had no reserved one for it. On a device in that state, no reserved cluster in the
+  pool is wholly free.
+- Once a huge page holds every lock, it tries the whole pool before the caches, tries those lowest
+  first, and empties just the one whose cluster it takes. That it leaves the caches alone until then
+  is only tested.
 - An ordinary page only draws a reserved cluster after a recall emptied every cache and found no
   other to draw. On a device in that state, every unreserved slot is held. The worker's cache is
   then emptied again.
 - A replay answers "already out" or "not out" exactly when its list of pages says so, and then
   allocates and frees nothing. Keeping that list is only tested.
-- A stripe's part of a snapshot has every cluster that it hasn't lent. A snapshot passes the audit
-  exactly when its clusters cover the device's slots once, in order, and each is counted as what it
-  is. Its allocated, cached and free totals each count their own kind of slot, and add up.
-- In an audited snapshot, the count of wholly free clusters is just the pool's that nobody holds any
-  of, and the scattered slots are all the other free ones.
+- A run ends with a *snapshot*, a copy of the device, to which each stripe gives every cluster that
+  it hasn't lent. The audit's first check passes exactly when the snapshot has each slot once, in
+  order, and each cluster is counted as what it is. A report is only written after that has passed.
+- The snapshot's allocated, cached and free totals each count their own kind of slot, and add up.
+  After that check, the clusters counted as wholly free are just those in the pool with no slot
+  held, and every other free slot is counted as scattered.
 - No worker allocates more slots in a batch than its share. A `--batch` is used unchanged if it fits
   the share, and refused if it doesn't. The default is the largest that fits, up to 32.
-- A report is only written after a snapshot has passed the audit, and a run that sees a rule broken
-  exits with 1. A replay only writes answers if they were asked for.
+- The exit code is 1 exactly when a run stops for a broken rule.
+- A replay only writes answers if they were asked for.
 
 **Where the proofs stop.** They can't see locks, so they run the manager's code on a copy of the
 shards that has none. They don't say that a call ends or how long it takes, and of the steps, only
@@ -173,6 +177,9 @@ the one that gives a cluster back is proved never to panic.
   model has both rules, and the simulated threads run with a reserve too.
 - The order in which clusters are drawn or go to huge pages, when they're recalled, and gathering a
   snapshot from the shards.
+- The audit's second check, which compares the device with what the workers hold or the pages that
+  are out, and that a run stops when it sees a rule broken.
+- That the device has the slots, cluster size, stripes and workers that the options ask for.
 - That 240 real threads on a full device finish in time (test/run.sh).
 - Reading a trace, a replay's other answers and counts, and the order of its frees. Generated traces
   are compared with a plain list of pages. test/replay.sh checks that a trace prints the same bytes
