@@ -44,3 +44,58 @@ One bug, which is about speed. No wrong answer, lost slot or panic was found.
   streams, and the program's answers fed back to it.
 - Traces of 30 million events with few huge pages (up to 23 s), 10 million short-lived processes,
   and a device of 268 million slots. Memory was about what README.md says.
+
+## 2027-01-07, second review, at 15d0f59
+One small bug, which is about memory. No wrong answer, lost slot or panic was found. The code hasn't
+changed since the review above, so its bug and its questions still stand.
+
+### Bug: a replay can need four times the memory a page that README.md gives
+    awk 'BEGIN { for (p = 0; p < 7000; p++) {
+      for (i = 0; i < 1100; i++) print p % 4, "out", p, i
+      for (i = 300; i < 1100; i++) print p % 4, "in", p, i } }' > back.trace
+    tmp/main --replay back.trace --slots 4194304
+
+Each process pages out 1,100 pages and brings 800 back, so at most 2,100,800 are ever out.
+
+- **Right:** about 330 MiB at most. README.md gives "about 70 bytes for each page that's out", 80 for
+  each process, and up to 48 a slot, with no exception for pages that came back in. The program
+  doesn't check that the machine has enough, so those figures are all that a user has to go by.
+- **Seen:** a peak of 753 MiB, which is about 280 bytes a page. A trace that pages out just the 300
+  that stay took 316 MiB. With four times the processes and slots, the two took 2,999 and 1,254 MiB.
+  Processes of 500 to 1,500 pages that each kept 30% took 669 MiB, so it needs no special sizes.
+
+### For the owner to decide
+1. **A trace file that changes during a replay can give other answers, with no warning.** Each of
+   these exited with 0, by name and on standard input. Should they be errors, as it is when the file
+   is cut short during the replay?
+   - Whatever is appended after the start is left out, even the rest of a line. A file of 100,002
+     lines ended in `0 exit 1` at the start, and in `0 exit 12` long before the replay got there.
+     The replay freed process 1's 100,000 slots. A recorder that's still running could do this.
+   - If the file is overwritten in place by one as long, the replay runs the start of the old trace
+     and the rest of the new one.
+2. **With large batches, even the average misses the fill.** README.md says that the fill is an
+   average. At the default of 90, `--batch 58982`, the largest allowed, ended 78% full on average
+   over 40 seeds. `--workers 1 --batch 235929` averaged 64%, and 62% over 100 seeds with five times
+   the operations. The default batch does it on a tiny device: `--slots 128 --cluster-size 8`
+   averaged 84% in short runs. `--batch 10000` was on target. Should README.md give this limit?
+3. **With more workers than cores, one run's mean wait says little.** On 4 cores, ten runs of
+   `--workers 16 --fill 20 --slots 2048` showed from 43,626 to 338,291 ns, while ten at the defaults
+   showed 96 to 111. Someone who compares two designs by one run of each could pick the wrong one.
+   Should the report or README.md warn of that?
+
+### What was tried
+- 3,000 random traces against a separate model that also has what the first review left out: the
+  order within a stripe, the count of shared locks and the percentages. It agreed with every answer
+  and every figure, on up to 3,000 slots, with workers and stripes up to their limit.
+- The same traces against a build from before `--reserve` (28d737b). With no reserve, and with 0,
+  the output was the same, byte for byte.
+- The fill over many seeds, with shares of a few slots and with the largest batches. Loads of up to
+  240 workers at the default operations, and loads held to one core or two.
+- Process numbers and page names in patterns that might collide in a table, long names, 8 million
+  pages out at once, and a trace of 5 GB. None slowed an event much.
+- 30 million ordinary events on a half-full device, with large reserves and many workers. They took
+  16 to 37 s, and 81 s with 240 workers and every cluster reserved, where each page takes a recall.
+- A trace that's renamed over, deleted, cut short, or has its own answers appended while it runs.
+  Traces joined end to end, in UTF-16, or with NULs and form feeds.
+- Odd file names, odd and repeated options, a terminal, pipes that don't block, signals, a limit on
+  the output's size (exit 3) and one on memory (exit 102).
