@@ -73,6 +73,11 @@ run_and_count --workers 255 --stripes 1 --operations 5000 --fill 100
 run_and_count --slots 1 --operations 10000
 run_and_count --slots 16777216 --operations 2000000
 
+# The default operations are enough to bring a large device to its fill.
+run_and_count --slots 16777216
+expect "$(figure allocated)" -ge $((16777216 * 89 / 100))
+expect "$(figure allocated)" -le $((16777216 * 91 / 100))
+
 # One worker's run depends only on the seed, apart from its timing.
 run --workers 1 --seed 5 --operations 100000
 sed -n '/^Clusters moved/,$p' out > first
