@@ -96,6 +96,15 @@ fn Options.load(self) -> Load {
     }
   }
 
+  // Operations that are asked for are used as they are. Otherwise each worker makes a million, or
+  // its part of 8 for every slot if that's more, so that no device is too large to fill.
+  claim if succeeds and @operations is some(asked) { result.operations == asked }
+  claim if succeeds and @operations is none {
+    every count: Int {
+      (count <= result.operations) == (count <= 1_000_000 or count * @workers <= 8 * @slots)
+    }
+  }
+
   fill = @fill else default_fill
   share = load.share(@swap(), fill)
   batch = @batch else Int(min(share, most_default_batch))
@@ -123,10 +132,11 @@ fn main() -> u8 {
 
   claim (result == 1) == (load.run failed _ or replay.run failed Fault(_))
 
-  // The run has the batch that the command line gave, if it gave one.
+  // The run has the batch and the operations that the command line gave, if it gave them.
   claim before load.run(_, used) {
     any cli.read<Options>(_, _, _, _, _) returned options {
-      options.batch is none or options.batch == used.batch
+      (options.batch is none or options.batch == used.batch)
+        and (options.operations is none or options.operations == used.operations)
     }
   }
 

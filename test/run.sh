@@ -73,10 +73,17 @@ run_and_count --workers 255 --stripes 1 --operations 5000 --fill 100
 run_and_count --slots 1 --operations 10000
 run_and_count --slots 16777216 --operations 2000000
 
-# The default operations are enough to bring a large device to its fill.
-run_and_count --slots 16777216
-expect "$(figure allocated)" -ge $((16777216 * 89 / 100))
-expect "$(figure allocated)" -le $((16777216 * 91 / 100))
+# The default operations bring a device to within 1% of its fill, whatever its size and workers.
+expect_fill() {
+  run_and_count --slots "$1" --workers "$2" --fill "$3"
+  expect "$(figure allocated)" -ge $(($1 * ($3 - 1) / 100))
+  expect "$(figure allocated)" -le $(($1 * ($3 + 1) / 100))
+}
+
+expect_fill 16777216 4 90
+expect_fill 500000 1 90
+expect_fill 1000000 3 98
+expect_fill 4000000 7 50
 
 # One worker's run depends only on the seed, apart from its timing.
 run --workers 1 --seed 5 --operations 100000
