@@ -23,6 +23,11 @@ and free slots in batches, of up to 32 or the share, whichever is less. `--batch
 largest size, and is refused if that's above the share. The fill is only an average, so a run may
 end above or below it, and it can't be kept with less than a slot for each worker.
 
+Each worker makes 1,000,000 operations or 8 × slots ÷ workers, rounded down, whichever is more.
+`--operations` sets another number, which is used unchanged. **Too few operations, or batches near a
+worker's share, leave the device short of its fill,** and the program doesn't warn of it. With the
+largest batch, a fill of 90 averages 78%, or 64% with one worker.
+
 There can be 256 workers and stripes in all, so the default stripes leave room for 240 workers.
 It exits with 1 if it sees a rule broken, 2 for a bad option or trace, and 3 if the output can't be
 written.
@@ -153,6 +158,7 @@ in any order (src/steps.stet and src/device.stet):
   held, and every other free slot is counted as scattered.
 - No worker allocates more slots in a batch than its share. A `--batch` is used unchanged if it fits
   the share, and refused if it doesn't. The default is the largest that fits, up to 32.
+- The workers are asked for the operations that were given, or else for the default above.
 - The exit code is 1 exactly when a run stops for a broken rule.
 - A replay only writes answers if they were asked for.
 

@@ -32,18 +32,22 @@ const most_default_stripes = 16
 
 const most_default_batch = 32
 
+// The workers drift toward the fill, and take several operations for each slot to get there.
+const default_operations_per_slot = 8
+const least_default_operations = 1_000_000
+
 // These aren't the options' own defaults, since a replay has to know whether they were given.
-const default_operations = 1_000_000
 const default_fill = 90
 const default_seed = 1
 
 // Drives a simulated swap device from many threads or a trace, and reports how it coped.
 data Options {
-  workers: ShardCount = 4,  // threads, each with a cache of its own
-  slots: Count = 262_144,  // slots on the device
+  workers: ShardCount = 4,    // threads, each with a cache of its own
+  slots: Count = 262_144,     // slots on the device
   cluster_size: Count = 256,  // slots in a cluster
-  stripes: ShardCount?,  // locks in the pool (by default one a worker, up to 16)
-  operations: Size?,  // allocations and frees for each worker (by default 1000000)
+  stripes: ShardCount?,       // locks in the pool (by default one a worker, up to 16)
+  // allocations and frees for each worker (by default 1000000, or 8 * slots / workers if more)
+  operations: Size?,
   fill: Positive?,  // percent of the device that the workers try to hold (by default 90)
   batch: Positive?,  // most slots in a batch (by default a worker's share, up to 32)
   seed: Int?,  // seed for the workers' random choices (by default 1)
@@ -112,12 +116,9 @@ fn Options.load(self) -> Load {
     fail cli.invalid("swapsim", "--batch can't be more than {share}, a worker's share of the fill")
   }
 
-  Load {
-    operations: @operations else default_operations,
-    fill,
-    batch,
-    seed: @seed else default_seed,
-  }
+  operations =
+    @operations else max(least_default_operations, default_operations_per_slot * @slots / @workers)
+  Load { operations, fill, batch, seed: @seed else default_seed }
 }
 
 fn main() -> u8 {

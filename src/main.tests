@@ -79,6 +79,10 @@ test "the random load has its defaults" {
   }
 
   expect options.load() == Load { operations: 1_000_000, fill: 90, batch: 32, seed: 1 }
+
+  large = Options { ..options, slots: 16_777_216, workers: 3 }
+  expect large.load().operations == 44_739_242
+  expect Options { ..large, operations: 5 }.load().operations == 5
 }
 
 test "a number that's out of range is refused" with scenarios {
