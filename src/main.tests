@@ -296,6 +296,116 @@ test "huge pages are counted apart from ordinary ones, and are neither draws nor
   })
 }
 
+test "a huge page comes back in under one shared lock" with scenarios {
+  expected = """
+    Device
+      slots                                        8
+      clusters                                     2
+      stripes                                      1
+      workers                                      1
+
+    Trace
+      events                                       2
+      ordinary pages out                           0
+      refused, as the device was full              0
+      huge pages out                               1
+      refused, with no whole cluster               0
+      slots freed                                  4
+      other events refused                         0
+
+    Contention
+      allocations served locally                   0        -
+      shared locks taken                           2
+
+    Clusters moved
+      drawn wholly free                            0
+      drawn partly used                            0
+      recalls under pressure                       0
+      given back in recalls                        0
+
+    Slots at the end
+      allocated                                    0     0.0%
+      cached                                       0     0.0%
+      free                                         8   100.0%
+
+    Fragmentation
+      wholly free clusters                         2
+      partly used clusters                         0
+      full clusters                                0
+      cached clusters                              0
+      runs of unallocated slots                    1
+      longest run                                  8
+      free slots that are scattered             0.0%
+
+    Slots lost to partial clusters
+      in caches                                    0     0.0%
+      in the pool                                  0     0.0%
+      in all                                       0     0.0%
+
+    """
+
+  with_tool(() => {
+    arguments = "--replay - --workers 1 --slots 8 --cluster-size 4"
+    result = run_command(arguments, input: "0 huge 1 h\n0 in 1 h\n")
+    expect result == CommandResult { stdout: expected }
+  })
+}
+
+test "an exit takes one shared lock for each huge page" with scenarios {
+  expected = """
+    Device
+      slots                                       16
+      clusters                                     4
+      stripes                                      2
+      workers                                      2
+
+    Trace
+      events                                       4
+      ordinary pages out                           1
+      refused, as the device was full              0
+      huge pages out                               2
+      refused, with no whole cluster               0
+      slots freed                                  9
+      other events refused                         0
+
+    Contention
+      allocations served locally                   0     0.0%
+      shared locks taken                           8
+
+    Clusters moved
+      drawn wholly free                            1
+      drawn partly used                            0
+      recalls under pressure                       0
+      given back in recalls                        0
+
+    Slots at the end
+      allocated                                    0     0.0%
+      cached                                       4    25.0%
+      free                                        12    75.0%
+
+    Fragmentation
+      wholly free clusters                         3
+      partly used clusters                         0
+      full clusters                                0
+      cached clusters                              1
+      runs of unallocated slots                    1
+      longest run                                 16
+      free slots that are scattered             0.0%
+
+    Slots lost to partial clusters
+      in caches                                    4    25.0%
+      in the pool                                  0     0.0%
+      in all                                       4    25.0%
+
+    """
+
+  with_tool(() => {
+    arguments = "--replay - --workers 2 --slots 16 --cluster-size 4"
+    result = run_command(arguments, input: "0 out 1 a\n1 huge 1 h\n0 huge 1 i\n1 exit 1\n")
+    expect result == CommandResult { stdout: expected }
+  })
+}
+
 test "a trace with no events leaves the device free" with scenarios {
   with_tool(() => {
     result = run_command("--replay - --slots 8 --stripes 3", input: each("", "\n# nothing\n \t\n"))
@@ -411,6 +521,19 @@ test "a huge page passes over the short cluster, and is freed whole" with scenar
     ("0 in 1 H", "freed 4"),
     ("0 huge 2 I", "slots 4-7"),
     ("1 exit 2", "freed 9"),
+  ])
+}
+
+test "a huge page's slots are reused from the highest down" with scenarios {
+  expect_answers("--workers 1 --slots 8 --cluster-size 4", [
+    ("0 huge 1 h", "slots 0-3"),
+    ("0 in 2 h", "refused: not out"),
+    ("0 in 1 h", "freed 4"),
+    ("0 in 1 h", "refused: not out"),
+    ("0 out 1 a", "slot 3"),
+    ("0 out 1 b", "slot 2"),
+    ("0 huge 1 h", "slots 4-7"),
+    ("0 exit 1", "freed 6"),
   ])
 }
 

@@ -23,6 +23,12 @@ expect events 2200000
 expect 'slots freed' 1000000
 expect allocated 200000
 
+# Two million huge pages come and go, with one shared lock each way.
+awk 'BEGIN { for (i = 0; i < 2000000; i++) {
+  print i % 4, "huge", 1, i % 500; print i % 4, "in", 1, (i + 250) % 500 } }' | replay -
+expect 'slots freed' $((1999750 * 256))
+expect 'shared locks taken' $((2000000 + 1999750))
+
 # A busy trace on a crowded device gets every kind of answer.
 awk 'BEGIN {
   for (i = 0; i < 500000; i++) {
