@@ -1,3 +1,4 @@
+import cores
 import ./cluster { Freeing }
 import ./layout { Count, Layout }
 import ./model { Model, Process, Reserving, caller_of, with_reserve }
@@ -85,6 +86,15 @@ type WorkerNumber = Int where 0 <= it < 3
 type Name = a | b | c
 type Deed = out(Name) | huge(Name) | page_in(Name) | exit
 
+fn Deed.action(self) -> Action {
+  match self {
+    :out(page) => :out(page.name)
+    :huge(page) => :huge(page.name)
+    :page_in(page) => :page_in(page.name)
+    :exit => :exit
+  }
+}
+
 // The ticket's rules for pages, as a plain list with an entry for each slot that's out.
 type PlainPages { device: Model, out: List<(Process, Name, Slot)> = [] }
 
@@ -130,15 +140,8 @@ test "a replay agrees with a plain list of pages" (
   var plain = PlainPages { device: Model.new(slots, cluster_size, swap.layout.reserved) }
   with Shards = swap.new_shards() {
     for (worker, process, deed) in steps {
-      action: Action = match deed {
-        :out(page) => :out(page.name)
-        :huge(page) => :huge(page.name)
-        :page_in(page) => :page_in(page.name)
-        :exit => :exit
-      }
-
       before = replay.finish()
-      answer = replay.apply(Event { worker, process: caller_of(process), action })
+      answer = replay.apply(Event { worker, process: caller_of(process), action: deed.action() })
       after = replay.finish()
 
       expect plain.accepts(process, deed, answer)
@@ -147,5 +150,46 @@ test "a replay agrees with a plain list of pages" (
         expect after.snapshot == before.snapshot and after.traffic == before.traffic
       }
     }
+  }
+}
+
+type ClusterSize = Int where 1 <= it <= 40
+
+test "bringing huge pages back takes one shared lock each, whatever their size" (
+  cluster_size: ClusterSize,
+  stripes: Few,
+  reserving: Reserving,
+  steps: List<(WorkerNumber, Process, Deed)>,
+) {
+  swap = with_reserve(device(4 * cluster_size, cluster_size, stripes, workers: 3), reserving)
+  var replay = Replay(swap)
+  with Shards = swap.new_shards() {
+    for (worker, process, deed) in steps {
+      if deed is :out(_) { continue }
+
+      before = replay.workers[worker].traffic.shared_locks.taken
+      answer = replay.apply(Event { worker, process: caller_of(process), action: deed.action() })
+      if answer is :freed(count) {
+        expect replay.workers[worker].traffic.shared_locks.taken - before == count / cluster_size
+      }
+    }
+  }
+}
+
+test "no thread ever sees part of a huge page" {
+  swap = device(6, cluster_size: 3, stripes: each(1, 2), workers: 3)
+  with Shards = swap.new_shards() {
+    always(
+      () => swap.snapshot().clusters.all(cluster => cluster.unallocated() is 0 | 3),
+      () => simulate(only: [], () => cores.each(3, number => {
+        var worker = swap.worker(number), pages = Pages()
+        for action in [Action.huge("h"), :page_in("h"), :huge("h"), :huge("i"), :exit] {
+          event = Event { worker: number, process: Caller(u32(number)), action }
+          _ = perform(edit worker, edit pages, event)
+        }
+      })),
+    )
+
+    expect swap.snapshot().totals().free == 6
   }
 }
