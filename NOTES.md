@@ -21,7 +21,7 @@
    changed.
 9. A timed wait includes all the time that another thread kept the worker from that lock.
 10. A huge page gets every slot of one full-sized cluster, or nothing changes, even among racing
-    threads.
+    threads. Likewise its slots are all freed together, or nothing changes.
 11. A huge page is never told "no whole cluster" while a full-sized cluster has no slot allocated,
     even in another worker's cache.
 12. The same trace and options always print the same bytes.
@@ -30,7 +30,7 @@
 14. A huge page never takes another cluster, and is never refused, while a reserved one is wholly
     free.
 15. An ordinary page only gets a slot of a reserved cluster when every other slot is allocated.
-16. With no `--reserve`, or with 0, every answer and report is what it was before that option.
+16. With no `--reserve`, or with 0, the reserve has no part in any answer or report.
 
 ## Other rules
 - A free names its caller, so that a second free can't take a slot from whoever has got it since.
@@ -60,7 +60,7 @@
 - If the cluster that a worker would draw next is the short one, a huge page takes the one that it
   would draw after that, and the short one keeps its turn.
 - A huge page counts one shared lock for each stripe that it tries, and one more if it goes on to
-  the caches, which takes every lock. Its slots are freed one at a time, each with its own locks.
+  the caches, which takes every lock.
 - With a reserve, a huge page tries the stripes one at a time just for a reserved cluster. If
   there's none, it takes every lock to look further, which counts as one more.
 - An ordinary page that has to use the reserve takes a partly used cluster ahead of a wholly free

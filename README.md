@@ -60,14 +60,19 @@ line is named and ends the run, with the earlier answers printed but no report.
 A *huge page* takes the wholly free cluster that its worker would draw next, but never a short one.
 Only if the pool has none, it takes a full-sized cached cluster with no slot allocated, from the
 lowest-numbered worker that has one. Either way, the cluster is then a full one in the pool. That's
-neither a draw nor a recall.
+neither a draw nor a recall. Bringing it back, by `in` or `exit`, frees the whole cluster at once,
+and counts as one shared lock.
 
 The report has a section Trace in place of Load, and no timings. Its counts of pages out include
 those that came back in, and the percentage served locally is of the ordinary ones.
 
-A trace of 30 million events takes 6 to 22 seconds. Besides the device and the longest line, it
-needs about 70 bytes for each page that's out, if its name is short, and 80 more for each process
-that has any.
+A trace of 30 million events takes 6 to 22 seconds at the default cluster size. A huge page's time
+still grows in step with that size, since each slot's holder is recorded: going out and coming back
+in take 1 to 2 ns more for each slot. So 30 million such events take about 10 seconds at the default
+of 256, 15 at 512, and two minutes at 4,096.
+
+Besides the device and the longest line, a replay needs about 70 bytes for each page that's out, if
+its name is short, and 80 more for each process that has any.
 
 ### Reserving clusters
 
@@ -113,9 +118,9 @@ keeps the pages that are out.
 
 **Proved for the whole device,** with any layout and workers that it accepts. A *step* is what a
 thread does without letting go of its locks: allocating from a cache, drawing a cluster, giving one
-back, or freeing or allocating a huge page in a cache or a stripe. The compiler checks that nothing
-else changes the device. Each step is proved from any state that the others can leave, so these hold
-in any order (src/steps.stet and src/device.stet):
+back, freeing a slot or allocating a huge page in a cache or a stripe, or freeing a huge page. The
+compiler checks that nothing else changes the device. Each step is proved from any state that the
+others can leave, so these hold in any order (src/steps.stet and src/device.stet):
 - Each of the device's slots is in exactly one cluster, which is in one stripe or one cache. The
   clusters add up to the device's size. On a new device, nobody holds any slot.
 - A single slot that's handed out had no holder and becomes the caller's. No other changes hands.
@@ -124,8 +129,10 @@ in any order (src/steps.stet and src/device.stet):
   stripe's reserved or unreserved clusters.
 - The reserved clusters are the highest-numbered full-sized ones, as many as were asked for, and
   stay so. A stripe never gives a reserved cluster when asked for an unreserved one, or the reverse.
-- A free is accepted exactly when that caller holds the slot, wherever its cluster is. Any other
-  free is refused and changes nothing.
+- A single slot's free is accepted exactly when that caller holds the slot, wherever its cluster is.
+  Any other is refused and changes nothing.
+- A huge page's free is accepted exactly when its cluster is in the pool and that caller holds all
+  of it. It then frees all of those slots and no others. Any other is refused and changes nothing.
 - A cluster is taken back, unchanged, at the place that it was lent from.
 - A call to allocate or free returns the answer of the step that acted for it.
 
@@ -181,6 +188,8 @@ the one that gives a cluster back is proved never to panic.
 - That the pieces about the reserve fit together, so that a huge page never misses a wholly free
   reserved cluster, and an ordinary page never gets a reserved slot while there's another. The plain
   model has both rules, and the simulated threads run with a reserve too.
+- That a huge page's cluster stays in the pool, that a replay frees it in that one step, and that
+  its slots are reused as if they'd been freed one by one.
 - The order in which clusters are drawn or go to huge pages, when they're recalled, and gathering a
   snapshot from the shards.
 - The audit's second check, which compares the device with what the workers hold or the pages that

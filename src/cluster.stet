@@ -110,3 +110,21 @@ pub fn Cluster.free(edit self, caller: Caller, slot: Slot) -> Freeing {
   @vacant.push(offset)
   :freed
 }
+
+// Frees every slot, or returns false and frees none unless the caller holds them all.
+pub fn Cluster.free_all(edit self, caller: Caller) -> Bool {
+  claim result == every holder in old @holders { holder == caller }
+  claim if not result { identical(self, old self) }
+  claim @first == old @first and @holders.size == old @holders.size
+  claim if result {
+    every holder in @holders { holder is none }
+  }
+
+  if @holders.any(holder => holder != caller) { return false }
+
+  // The highest slot is handed out next, just as if they'd been freed one by one, lowest first.
+  @holders.fill(none)
+  @vacant.grow_to(@holders.size, 0)
+  for offset, edit entry in @vacant { entry = offset }
+  true
+}

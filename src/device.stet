@@ -33,6 +33,10 @@ pub Device is Shards {
     @shards[key].free_pooled(key, index, caller, slot)
   }
 
+  fn free_huge(edit self, key: Int, index: Size, caller: Caller) -> Bool {
+    @shards[key].free_huge(key, index, caller)
+  }
+
   fn full_stamp(self, key: Int) -> Size? { @shards[key].full_stamp(key) }
   fn view_pooled(self, key: Int) -> List<ClusterView> { @shards[key].view_pooled(key) }
 

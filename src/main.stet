@@ -17,6 +17,7 @@ claim never uses Shards except [
   Swap.huge_from_cache,
   Shards.free_cached,
   Worker.free_pooled,
+  Worker.free_huge,
   Shards.can_lend,
   Shards.full_stamp,
   Shards.loan,

@@ -11,6 +11,7 @@ pub type Request =
   | allocate(Process)
   | huge(Process)
   | free(Process, SlotNumber)
+  | free_huge(Process, SlotNumber)
   | give_back
   | inspect
 
@@ -20,6 +21,7 @@ pub type Answer =
   | allocated_huge(Span)
   | no_whole_cluster
   | freeing(Freeing)
+  | freeing_huge(is_freed: Bool)
   | given_back
   | holders(List<Caller?>)
 
@@ -40,6 +42,7 @@ pub fn perform(swap: Swap, number: Size, request: Request) -> Answer {
       :no_whole_cluster
     }
     :free(process, slot) => :freeing(worker.free(caller_of(process), slot))
+    :free_huge(process, slot) => :freeing_huge(worker.free_huge(caller_of(process), slot))
     :give_back => {
       worker.give_back()
       :given_back
@@ -48,7 +51,12 @@ pub fn perform(swap: Swap, number: Size, request: Request) -> Answer {
   }
 }
 
-pub data Model { holders: List<Caller?>, cluster_size: Count, reserved: Size }
+pub data Model {
+  holders: List<Caller?>,
+  cluster_size: Count,
+  reserved: Size,
+  huge: List<Slot> = [],  // the first slot of each huge page that still has all of its slots
+}
 
 pub fn Model.new(slots: Size, cluster_size: Count, reserved: Size) -> Model {
   Model { holders: List<Caller?>.filled(slots, none), cluster_size, reserved }
@@ -91,11 +99,14 @@ pub fn Model.accepts(edit self, request: Request, answer: Answer) -> Bool {
       if span.size != @cluster_size or not @is_whole_at(span.first) { return false }
       if not @is_reserved(span.first) and @has_reserved_cluster() { return false }
       for offset in 0..span.size { @holders[span.first + offset] = caller_of(process) }
+      @huge.push(span.first)
       true
     }
     (:huge(_), :no_whole_cluster) =>
       not List.filled_by(@holders.size, slot => @is_whole_at(slot)).has(true)
     (:free(process, slot), :freeing(freeing)) => freeing == @free(caller_of(process), slot)
+    (:free_huge(process, slot), :freeing_huge(is_freed)) =>
+      @accepts_free_huge(caller_of(process), slot, is_freed)
     (:give_back, :given_back) => true
     (:inspect, :holders(holders)) => holders == @holders
     else => false
@@ -106,7 +117,21 @@ fn Model.free(edit self, caller: Caller, slot: Int) -> Freeing {
   if slot < 0 or slot >= @holders.size or @holders[slot] is none { return :not_allocated }
   if @holders[slot] != caller { return :held_by_another }
   @holders[slot] = none
+  @huge.retain(first => first != slot - slot % @cluster_size)
   :freed
+}
+
+// A caller's huge page has to be freed, and a cluster that isn't all the caller's can't be. The
+// spec leaves open a cluster that the caller got slot by slot.
+fn Model.accepts_free_huge(edit self, caller: Caller, slot: Int, is_freed: Bool) -> Bool {
+  if slot < 0 or slot >= @holders.size { return not is_freed }
+
+  cluster = @slots().filter(other => other / @cluster_size == slot / @cluster_size)
+  if cluster.any(other => @holders[other] != caller) { return not is_freed }
+  if not is_freed { return not @huge.has(cluster[0]) }
+
+  for other in cluster { _ = @free(caller, other) }
+  true
 }
 
 // A generated device has up to this many reserved clusters, and none about half of the time.

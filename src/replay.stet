@@ -131,6 +131,7 @@ fn perform(edit worker: Worker, edit pages: Pages, event: Event) -> Answer {
       and not Worker.allocate called
       and not Worker.allocate_huge called
       and not Worker.free called
+      and not Worker.free_huge called
   }
 
   process = event.process
@@ -156,9 +157,14 @@ fn perform(edit worker: Worker, edit pages: Pages, event: Event) -> Answer {
 
 fn free_all(edit worker: Worker, process: Caller, spans: [Span]) -> Answer {
   for span in spans {
-    for slot in span.first..span.first + span.size {
-      if worker.free(process, slot) is not :freed { fail Fault.wrong_holder(slot) }
+    // A huge page of one slot is freed like an ordinary one, which also takes it one shared lock.
+    is_freed = if span.size == 1 {
+      worker.free(process, span.first) is :freed
+    } else {
+      worker.free_huge(process, span.first)
     }
+
+    if not is_freed { fail Fault.wrong_holder(span.first) }
   }
 
   :freed(spans.sum(span => Int(span.size)))

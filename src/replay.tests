@@ -61,14 +61,30 @@ test "an exit frees the lowest slot first, whatever order its pages went out in"
     "2 out 1 a", "1 huge 1 H", "0 out 2 a", "0 out 1 b", "2 out 1 c", "1 exit 1",
   ])
 
-  // Each free begins with a look in the worker's own cache, whose key is 4.
+  // An ordinary page's free begins with a look in the worker's own cache, whose key is 4.
   looks = Shards.free_cached.calls.filter(call => call.args._key == 4)
-  expect looks.map(call => call.args.slot) == [1, 2, 3, 4, 5]
+  expect looks.map(call => call.args.slot) == [1, 4, 5]
+  expect Shards.free_huge.calls.map(call => call.args._key) == [1]
+}
+
+test "an exit frees a huge page in its turn among the ordinary ones" {
+  // The cluster that came free last is the next to be taken.
+  (answers, _) = play(device(8, cluster_size: 2, stripes: 1, workers: 1), [
+    "0 out 1 a", "0 out 1 b", "0 huge 1 H", "0 out 1 c", "0 out 1 d", "0 out 2 a", "0 exit 1",
+    "0 huge 1 H", "0 huge 1 I", "0 huge 1 J",
+  ])
+
+  expect answers[6..] == ["freed 6", "slots 4-5", "slots 2-3", "slots 0-1"]
 }
 
 test "a replay fails if the manager refuses to free a page's slot" {
   Shards.free_cached.answer_next(each(Freeing.not_allocated, Freeing.held_by_another))
   expect play(one_cluster, ["0 out 1 a", each("0 in 1 a", "0 exit 1")]) fails Fault.wrong_holder(0)
+}
+
+test "a replay fails if the manager refuses to free a huge page" {
+  Shards.free_huge.answer_next(false)
+  expect play(one_cluster, ["0 huge 1 H", each("0 in 1 H", "0 exit 1")]) fails Fault.wrong_holder(0)
 }
 
 test "a replay ends by comparing the device with the pages that are out" {

@@ -19,6 +19,7 @@ pub locked port Shards = Shard {
   take_back,
   allocate_huge,
   free_pooled,
+  free_huge,
   full_stamp,
   view_pooled,
   fill,
@@ -62,6 +63,10 @@ pub fn Shard.allocate_huge(edit self, _key: Int, zone: Zone, size: Count, caller
 
 pub fn Shard.free_pooled(edit self, _key: Int, index: Size, caller: Caller, slot: Slot) -> Lookup {
   @as_stripe().free(index, caller, slot)
+}
+
+pub fn Shard.free_huge(edit self, _key: Int, index: Size, caller: Caller) -> Bool {
+  @as_stripe().free_huge(index, caller)
 }
 
 pub fn Shard.full_stamp(self, _key: Int) -> Size? uses nothing { @as_stripe().full_stamp() }

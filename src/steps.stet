@@ -5,7 +5,7 @@
 part of swap
 
 import ./device { Device, whole_entry_is_unused }
-import ./stripe { is_whole }
+import ./stripe { is_held_by, is_whole }
 
 // Whether every slot but `changed` has the holder that it had.
 spec fn keeps_holders(before: Device, after: Device, changed: Slot?) -> Bool {
@@ -58,6 +58,26 @@ spec fn follows_free(
     some(:not_allocated) => holder is none and identical(after, before)
     some(:held_by_another) => holder is not none and holder != caller and identical(after, before)
     none => identical(after, before)
+  }
+}
+
+// Every slot of this one's cluster was the caller's and is now free, and no other changes hands, or
+// else nothing changes.
+spec fn follows_free_huge(
+  before: Device,
+  after: Device,
+  caller: Caller,
+  slot: Int,
+  is_freed: Bool,
+) -> Bool {
+  layout = before.swap.layout
+  if not is_freed { return identical(after, before) }
+  after.swap == before.swap and every other in 0..layout.slots {
+    if other / layout.cluster_size == slot / layout.cluster_size {
+      before.holder_of(other) == caller and after.holder_of(other) is none
+    } else {
+      after.holder_of(other) == before.holder_of(other)
+    }
   }
 }
 
@@ -193,4 +213,17 @@ pub fn free_pooled_step(
   }
 
   with Shards = edit device { worker.free_pooled(caller, slot) }
+}
+
+pub fn free_huge_step(edit device: Device, edit worker: Worker, caller: Caller, slot: Int) -> Bool {
+  proved require device.is_sound() and worker.swap == device.swap
+  claim device.is_sound() and follows_free_huge(old device, device, caller, slot, result)
+
+  // It's accepted exactly when the slot's cluster is in the pool, and is all the caller's.
+  claim result
+    == (0 <= slot < device.swap.layout.slots
+      and (old device).entry_for(slot) is some(entry)
+      and is_held_by(entry, caller))
+
+  with Shards = edit device { worker.free_huge(caller, slot) }
 }

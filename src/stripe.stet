@@ -75,6 +75,10 @@ pub spec fn is_whole(entry: Entry, size: Int) -> Bool {
   is_wholly_free(entry) and entry is :pooled(cluster) and cluster.holders.size == size
 }
 
+pub spec fn is_held_by(entry: Entry, caller: Caller) -> Bool {
+  entry is :pooled(cluster) and every holder in cluster.holders { holder == caller }
+}
+
 // Whether none of the clusters is lent, and every one of their slots is held.
 pub spec fn is_full(entries: [Entry]) -> Bool {
   every entry in entries {
@@ -253,6 +257,28 @@ pub fn Stripe.free(edit self, index: Size, caller: Caller, slot: Slot) -> Lookup
       :answered(freeing)
     }
   }
+}
+
+// Frees the whole cluster at `index`, if it's here and the caller holds every slot of it.
+pub fn Stripe.free_huge(edit self, index: Size, caller: Caller) -> Bool {
+  require index < @entries.size
+  claim result == is_held_by((old @entries)[index], caller)
+  claim if not result { identical(self, old self) }
+  claim if result {
+    (old @entries)[index] is :pooled(was)
+      and @entries[index] is :pooled(now)
+      and now.first == was.first
+      and is_whole(@entries[index], was.holders.size)
+  }
+
+  claim same_except(old @entries, @entries, index)
+
+  :pooled(cluster) = edit @entries[index] else return false
+  if not cluster.free_all(caller) { return false }
+
+  @listings.of(@reserve.zone_of(cluster.first)).relist(index, :wholly_free)
+  @stamp += 1
+  true
 }
 
 spec fn views_of(entry: Entry) -> [ClusterView] {

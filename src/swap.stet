@@ -472,3 +472,16 @@ fn Worker.free_lent(edit self, borrower: Size, caller: Caller, slot: Slot) -> Fr
     Shards.free_cached(cache, caller, slot)
   }
 }
+
+// Frees all of the caller's huge page that has this slot, or returns false and changes nothing. A
+// huge page's cluster is full, so it's never lent, and its stripe's lock is the only one needed.
+pub fn Worker.free_huge(edit self, caller: Caller, slot: Int) -> Bool {
+  if not @swap.layout.has(slot) { return false }
+
+  home = @swap.layout.home_of(slot)
+  asked = @traffic.shared_locks.ask_for_lock()
+  atomic Shards[home.stripe] {
+    @traffic.shared_locks.got_lock(asked)
+    Shards.free_huge(home.stripe, home.index, caller)
+  }
+}

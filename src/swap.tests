@@ -249,6 +249,20 @@ test "a huge page takes a cluster that came free in the pool while it waited for
   expect Shards.drain never called
 }
 
+test "a huge page is freed whole, once, and only for its holder" with Shards = small.new_shards() {
+  expect small.huge(0) == 0 and small.huge(0) == 8 and allocate_many(1, 1) == [4]
+  expect small.free(0, ann, 11) == :freed
+
+  var worker = small.worker(each(0..3))
+  for slot in [4, 8, 12, -1] { expect not worker.free_huge(ann, slot) }
+  expect not worker.free_huge(bo, 0) and worker.free_huge(ann, 0) and not worker.free_huge(ann, 0)
+  expect small.snapshot().clusters == [
+    view(0, "....", :pooled(:wholly_free)),
+    view(4, "x...", :cached(1)),
+    view(8, "xxx.", :pooled(:partly_used)),
+  ]
+}
+
 // Six clusters of two slots, of which those at slots 6, 8 and 10 are reserved.
 const half_reserved = with_reserve(device(12, cluster_size: 2, stripes: 2, workers: 2), 3)
 
@@ -314,7 +328,7 @@ test "the manager agrees with a plain list of holders" (
       expect after.holders() == model.holders
       expect after.find_fault(slots) is none
       if answer is :freeing(freeing) and freeing is not :freed { expect after == before }
-      if answer is :no_whole_cluster { expect after == before }
+      if answer is :no_whole_cluster | :freeing_huge(false) { expect after == before }
     }
   }
 }
@@ -376,6 +390,34 @@ test "the unreserved clusters are drawn as they would be on a device with no oth
   }
 }
 
+test "a huge page's slots are reused just as if they'd been freed one by one" (
+  slots: MoreSlots,
+  cluster_size: Few,
+  stripes: Few,
+  reserving: Reserving,
+  earlier: List<(WorkerNumber, Request)>,
+  later: List<(WorkerNumber, Request)>,
+) {
+  swap = with_reserve(device(slots, cluster_size, stripes, workers: 3), reserving)
+  trails = [true, false].map(is_at_once => with Shards = swap.new_shards() {
+    var worker = swap.worker(0)
+    owner = Caller(9)
+    huge = worker.allocate_huge(owner)
+    for (number, request) in earlier { _ = perform(swap, number, request) }
+
+    if huge is some(span) and is_at_once {
+      expect worker.free_huge(owner, span.first)
+    } else if huge is some(span) {
+      for offset in 0..span.size { expect worker.free(owner, span.first + offset) == :freed }
+    }
+
+    steps = later + List.filled(slots, (0, Request.allocate(:ann)))
+    steps.map(((number, request)) => perform(swap, number, request))
+  })
+
+  expect trails[0] == trails[1]
+}
+
 test "each lock that a worker takes is counted, as its own or as shared" (
   slots: SlotCount,
   cluster_size: Few,
@@ -398,6 +440,7 @@ test "each lock that a worker takes is counted, as its own or as shared" (
           huge_locks += min(Shards.allocate_huge.calls.size - tries, stripes + 1)
         }
         :free(process, slot) => _ = worker.free(caller_of(process), slot)
+        :free_huge(process, slot) => _ = worker.free_huge(caller_of(process), slot)
         :give_back => _ = worker.give_back()
         :inspect => {}
       }
@@ -414,6 +457,7 @@ test "each lock that a worker takes is counted, as its own or as shared" (
       + Shards.free_cached.calls.size
       + Shards.loan.calls.size
       + Shards.free_pooled.calls.size
+      + Shards.free_huge.calls.size
       + Shards.full_stamp.calls.size
       + Shards.can_lend.calls.size
     draws = Shards.can_lend.calls.count(call => call.result == true)
@@ -513,6 +557,14 @@ test "huge pages that race with draws, frees and give-backs match some sequentia
   ])
 }
 
+test "a huge page's free that races with other frees and draws matches some sequential order" {
+  expect_sequential(cramped_devices[each(0..cramped_devices.size)], [
+    [:huge(:ann), :free_huge(:ann, 0), :huge(:ann), :free_huge(:ann, 2)],
+    [:free_huge(:ann, 0), :free(:ann, 1), :inspect, :huge(:bo), :free_huge(:bo, 0)],
+    [:allocate(:bo), :allocate(:bo), :inspect, :allocate(:bo), :allocate(:bo)],
+  ])
+}
+
 test "pages that race with a reserved cluster's coming free match some sequential order" {
   swap = with_reserve(device(3, cluster_size: 1, stripes: 2, workers: 3), each(1, 2))
   expect_sequential(swap, [
@@ -535,7 +587,7 @@ fn fill_only(stripe: Size) {
 type Dodger {}
 
 Dodger is Shards {
-  forward can_lend, lend, take_back, allocate_huge, free_pooled, view_pooled
+  forward can_lend, lend, take_back, allocate_huge, free_pooled, free_huge, view_pooled
   forward fill, drain, loan, allocate_cached, allocate_huge_cached, free_cached, view_cached
 
   fn full_stamp(self, key: Int) -> Size? {
@@ -612,10 +664,8 @@ fn churn_huge(swap: Swap, number: Size) {
   var worker = swap.worker(number)
   span = worker.allocate_huge(caller) else return
   for offset in 0..span.size { Held.add(span.first + offset, caller) }
-  for offset in 0..span.size {
-    Held.remove(span.first + offset, caller)
-    expect worker.free(caller, span.first + offset) == :freed
-  }
+  for offset in 0..span.size { Held.remove(span.first + offset, caller) }
+  expect worker.free_huge(caller, span.first)
 }
 
 test "at every step, each slot has one owner and the slots add up" {

@@ -90,13 +90,14 @@ fn are_draws_private() -> Bool {
   }
 }
 
-// A huge page that its worker's stripe can serve needs no other lock.
+// A huge page that its worker's stripe can serve needs no other lock, to go out or to come back in.
 fn are_huge_pages_private(reserved: Size) -> Bool {
   swap = Swap { layout: Layout { slots: 100, cluster_size: 1, stripes: 2, reserved }, workers: 2 }
   with Shards = swap.new_shards() {
     runs_beside([1, 2, 3], () => {
       var worker = swap.worker(0)
-      _ = worker.allocate_huge(ann)
+      span = worker.allocate_huge(ann) else panic("the stripe has a free cluster")
+      _ = worker.free_huge(ann, span.first)
     })
   }
 }
@@ -126,6 +127,7 @@ fn tour(edit worker: Worker) {
   _ = worker.allocate(ann)  // This draws slot 1's cluster.
   _ = worker.allocate(ann)  // This gives it back, asks if the device is full, and makes a recall.
   _ = worker.allocate_huge(ann)  // This tries the stripe, and then takes every lock.
+  _ = worker.free_huge(bo, 0)
 }
 
 type Kind = own | shared
