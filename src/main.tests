@@ -581,6 +581,26 @@ test "lines may end with CR LF, after a byte-order mark" with scenarios {
   )
 }
 
+test "a CR that's the trace's last byte ends its line" with scenarios {
+  device = "--workers 1 --slots 8 --cluster-size 4"
+  expect_printed(device, "0 out 1 a\r\n0 in 1 a\r", "1: slot 0\n2: freed 1\n")
+}
+
+test "any other CR makes a bad line, even of a comment" with scenarios {
+  (input, option, answers, line) = each(
+    ("# Monday\r0 out 1 a\r0 in 1 a\r", "", "", 1),
+    ("0 out 1 a\r\n0 out 1 b\r\r\n0 in 1 b\r\n", "--answers", "1: slot 0\n", 2),
+    ("\n\r \n", "", "", 2),
+    ("\r\r", "", "", 1),
+  )
+
+  with_tool(() => {
+    result = run_command("--replay - --workers 1 --slots 8 --cluster-size 4 {option}", input: input)
+    expect result.exit_code == 2 and result.stdout == answers
+    expect result.stderr.contains("line {line}:")
+  })
+}
+
 test "the answers before a bad line are still printed" with scenarios {
   with_tool(() => {
     input = "0 out 1 a\n# There are only workers 0 and 1.\n2 out 1 b\n0 out 1 c\n"
