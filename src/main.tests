@@ -601,6 +601,44 @@ test "any other CR makes a bad line, even of a comment" with scenarios {
   })
 }
 
+table Piece | bytes: Str {
+  page_out  | "0 out 1 a"
+  page_in   | "0 in 1 a"
+  comment   | "#"
+  blank     | " "
+  cr        | "\r"
+  lf        | "\n"
+  cr_lf     | "\r\n"
+}
+
+test "a CR either ends a line and changes nothing, or stops the replay there" (pieces: List<Piece>)
+    with scenarios {
+  input = pieces.map(piece => piece.bytes).join("")
+
+  // This is the trace without its CRs, up to the first line that has a stray one.
+  var plain = "", bad_line: Int? = none
+  for at, byte in input.bytes {
+    if byte != '\r' {
+      plain.push_char(Char(byte))
+    } else if at + 1 < input.size and input[at + 1] != '\n' {
+      bad_line = plain.count("\n") + 1
+      plain.truncate((plain.find_last('\n') else -1) + 1)
+      break
+    }
+  }
+
+  with_tool(() => {
+    result = run_command("--replay - --slots 8 --answers", input: input)
+    expected = run_command("--replay - --slots 8 --answers", input: plain)
+    if bad_line is some(number) and expected.exit_code == 0 {
+      expect result.exit_code == 2 and result.stdout == expected.stdout
+      expect result.stderr.contains("line {number}:")
+    } else {
+      expect result == expected
+    }
+  })
+}
+
 test "the answers before a bad line are still printed" with scenarios {
   with_tool(() => {
     input = "0 out 1 a\n# There are only workers 0 and 1.\n2 out 1 b\n0 out 1 c\n"

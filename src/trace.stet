@@ -23,6 +23,13 @@ const blanks = ascii_set(" \t")
 
 // Returns none for a blank line or a comment.
 pub fn parse(line: [u8], workers: Count) -> Event? {
+  // A CR never becomes part of a page's name, and never hides an event in a line that's skipped.
+  claim if succeeds and result is some(event) and event.action is :out(page) | :huge(page) | :page_in(page) {
+    not page.has('\r')
+  }
+
+  claim if succeeds and result is none { not line.has('\r') }
+
   var at = 0
   first = next_field(line, edit at)
   if first.is_empty() or first.starts_with("#") { return none }
