@@ -31,6 +31,7 @@
     free.
 15. An ordinary page only gets a slot of a reserved cluster when every other slot is allocated.
 16. With no `--reserve`, or with 0, the reserve has no part in any answer or report.
+17. A CR never becomes part of a page's name, or hides an event.
 
 ## Other rules
 - A free names its caller, so that a second free can't take a slot from whoever has got it since.
@@ -71,7 +72,7 @@
 - A huge page and an ordinary one share their process's names, which are compared byte by byte and
   needn't be UTF-8.
 - A trace's numbers are decimal digits with no sign, and may have leading zeros. A comment can't
-  follow an event on its line. Lines may end with CR LF, and a byte-order mark is skipped.
+  follow an event on its line. A byte-order mark at the trace's start is skipped.
 - A page that's refused isn't out, and `freed 0` isn't a refusal.
 - Answers are written before the program waits for more of the trace, and so before the audit. If
   they can't be written, it stops and exits with 3. A trace that stops at a bad line isn't audited.

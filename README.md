@@ -57,6 +57,9 @@ process has its own names, and an `out` or `huge` for a page that's out answers
 `refused: already out`. Slots are freed lowest first. Refusals don't change the exit code. A bad
 line is named and ends the run, with the earlier answers printed but no report.
 
+Lines are counted by LF. A CR belongs to a line's end only just before an LF, or as the trace's last
+byte. Any other CR makes its line a bad one, even if it's a comment or otherwise blank.
+
 A *huge page* takes the wholly free cluster that its worker would draw next, but never a short one.
 Only if the pool has none, it takes a full-sized cached cluster with no slot allocated, from the
 lowest-numbered worker that has one. Either way, the cluster is then a full one in the pool. That's
@@ -157,6 +160,8 @@ others can leave, so these hold in any order (src/steps.stet and src/device.stet
   then emptied again.
 - A replay answers "already out" or "not out" exactly when its list of pages says so, and then
   allocates and frees nothing. Keeping that list is only tested.
+- Once a line's end is dropped, no CR is read as part of a page's name, and no line that has one is
+  skipped. Finding the line's end is only tested.
 - A run ends with a *snapshot*, a copy of the device, to which each stripe gives every cluster that
   it hasn't lent. The audit's first check passes exactly when the snapshot has each slot once, in
   order, and each cluster is counted as what it is. A report is only written after that has passed.

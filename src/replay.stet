@@ -68,10 +68,11 @@ pub fn run(swap: Swap, take input: io.Reader, prints_answers: Bool) -> Outcome {
 
   with Shards = swap.new_shards() {
     var replay = Replay(swap), number = 0, answers = ""
-    while input.read_line() is some(line) {
+    while input.read_until('\n') is some(bytes) {
       invariant prints_answers or answers.is_empty()
 
       number += 1
+      line = trace.line_in(bytes, is_first: number == 1)
       parsed = trace.parse(line, swap.workers) catch problem {
         write_answers(edit answers)
         fail BadLine { number, problem }

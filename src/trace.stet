@@ -7,11 +7,12 @@ pub type Action = out(page: [u8]) | huge(page: [u8]) | page_in(page: [u8]) | exi
 
 pub data Event { worker: Size, process: Caller, action: Action }
 
-pub type Problem = unknown_event | bad_worker(workers: Count) | bad_process
+pub type Problem = stray_cr | unknown_event | bad_worker(workers: Count) | bad_process
 
 pub Problem is Shown {
   fn text(self) -> LogLine {
     match self {
+      :stray_cr => "a CR can only come just before an LF, or as the trace's last byte"
       :unknown_event => "expected WORKER out|huge|in PROCESS PAGE, or WORKER exit PROCESS"
       :bad_worker(workers) => "the worker has to be a number from 0 to {workers - 1}"
       :bad_process => "the process has to be a number from 0 to {u32.max_value()}"
@@ -21,14 +22,26 @@ pub Problem is Shown {
 
 const blanks = ascii_set(" \t")
 
+// Takes what comes before an LF or the trace's end, and drops the one CR that may end it, and the
+// first line's byte-order mark. `io.Reader.read_line` won't do: it leaves a CR on the last line,
+// which then looks just like a line that ended in CR CR LF.
+pub fn line_in(bytes: [u8], is_first: Bool) -> [u8] {
+  line = bytes.strip_suffix("\r") else bytes
+  if is_first { line.strip_prefix("\u{feff}") else line } else { line }
+}
+
 // Returns none for a blank line or a comment.
 pub fn parse(line: [u8], workers: Count) -> Event? {
   // A CR never becomes part of a page's name, and never hides an event in a line that's skipped.
-  claim if succeeds and result is some(event) and event.action is :out(page) | :huge(page) | :page_in(page) {
+  claim if succeeds
+      and result is some(event)
+      and event.action is :out(page) | :huge(page) | :page_in(page) {
     not page.has('\r')
   }
 
   claim if succeeds and result is none { not line.has('\r') }
+
+  if line.has('\r') { fail Problem.stray_cr }
 
   var at = 0
   first = next_field(line, edit at)

@@ -12,12 +12,18 @@ test "each kind of event is read" {
 test "any spaces and tabs separate fields, and nothing else does" {
   expect parse(" \t0\tout  7 \t a\t ", 1) == event(0, 7, :out("a"))
 
-  page: List<u8> = ['#', 0, 0x0b, 0x0c, '\r', 0xa0, 0xff]
+  page: List<u8> = ['#', 0, 0x0b, 0x0c, 0xa0, 0xff]
   expect parse(concat(["0 out 7 ", page]), 1) == event(0, 7, :out(page))
 }
 
 test "blank lines and comments are skipped" {
   expect parse(each("", " \t ", "#", "#0 out 1 a", "\t # any number of words at all"), 1) is none
+}
+
+test "a line loses one CR from its end, and only the first loses a byte-order mark" {
+  expect line_in("\ra\r\r", is_first: each(true, false)) == "\ra\r"
+  expect line_in("\u{feff}\u{feff}a\r", is_first: true) == "\u{feff}a"
+  expect line_in("\u{feff}a", is_first: false) == "\u{feff}a"
 }
 
 test "a line with the wrong fields is malformed" {
@@ -45,11 +51,13 @@ test "a worker or a process has to be a number in range" {
   expect parse("0 exit", 2) fails :bad_process
 }
 
-test "any word is a page's name" (worker: u8, process: u32, bytes: List<u8>) {
+test "any word without a CR is a page's name" (worker: u8, process: u32, bytes: List<u8>) {
   page = bytes.filter(byte => byte != ' ' and byte != '\t')
   line = concat(["{worker} out {process} ", page])
   if page.is_empty() {
     expect parse(line, 256) fails :unknown_event
+  } else if page.has('\r') {
+    expect parse(line, 256) fails :stray_cr
   } else {
     expect parse(line, 256) == event(worker, process, :out(page))
   }

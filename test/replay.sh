@@ -81,6 +81,13 @@ exec 3>&-
 test "$(cat <&4)" = '2: freed 1' || fail "the last answer was wrong"
 wait $!
 
+# A CR that arrives ahead of its LF still ends the line, and one that arrives ahead of more doesn't.
+{ printf '0 out 1 a\r'; sleep 0.2; printf '\n0 in 1 a\r'; } | replay -
+expect 'slots freed' 1
+code=0
+{ printf '0 out 1 a\r'; sleep 0.2; printf 'b\n'; } | "$PROGRAM" --replay - > out 2>&1 || code=$?
+test "$code" -eq 2 || fail "a stray CR exited with $code"
+
 # Output that can't be written isn't a success.
 if [ -w /dev/full ]; then
   for answers in '' --answers; do
