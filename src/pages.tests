@@ -1,3 +1,5 @@
+import sim
+
 const ann = Caller(1)
 const bo = Caller(2)
 
@@ -41,4 +43,27 @@ test "a process's table shrinks with its pages, and goes with the last one" {
   }
 
   expect pages.by_process.is_empty()
+}
+
+// Pages go out or come back in until the process has `count`. Each is named after its slot.
+fn Pages.resize(edit self, process: Caller, count: Size) {
+  had = @by_process.get(process)?.by_name.size else 0
+  for slot in had..count { @add(process, "{slot}", one(slot)) }
+  for slot in count..had { expect @remove(process, "{slot}") == one(slot) }
+}
+
+// A copy has each entry and name, and a hash table as large as the original's. It leaves out the
+// room for more entries, and what the allocator loses, so those are measured by hand.
+fn Pages.bytes(self) -> Int {
+  var copies = List<Pages>()
+  copies.reserve(1)
+  sim.bytes_allocated(() => copies.push(self))
+}
+
+test "pages that came back in leave no memory behind" {
+  var pages = Pages(), fresh = Pages()
+  pages.resize(ann, 1100)
+  pages.resize(ann, 300)
+  fresh.resize(ann, 300)
+  expect pages.bytes() <= fresh.bytes()
 }
