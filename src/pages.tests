@@ -67,3 +67,16 @@ test "pages that came back in leave no memory behind" {
   fresh.resize(ann, 300)
   expect pages.bytes() <= fresh.bytes()
 }
+
+type PageCount = Int where 0 <= it <= 300
+
+test "memory follows the pages that are out, in any order" (steps: List<(Bool, PageCount)>) {
+  var pages = Pages()
+  for (is_ann, count) in steps {
+    pages.resize(if is_ann { ann } else { bo }, count)
+
+    var out = 0
+    pages.for_each((_, _) => { out += 1 })
+    expect pages.bytes() <= 100 * out + 2 * 100
+  }
+}
