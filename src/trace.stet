@@ -49,8 +49,8 @@ pub fn parse(line: [u8], workers: Count) -> Event? {
 
   verb = next_field(line, edit at)
   process = next_field(line, edit at)
-  page = next_field(line, edit at)
-  if not next_field(line, edit at).is_empty() { fail Problem.unknown_event }
+  page = line[at..].trim_chars(blanks)
+  if page.find_in(blanks) is not none { fail Problem.unknown_event }
 
   action = action_of(verb, page) else fail Problem.unknown_event
   worker = number_below(first, workers) else fail Problem.bad_worker(workers)
@@ -58,10 +58,11 @@ pub fn parse(line: [u8], workers: Count) -> Event? {
   Event { worker, process: Caller(u32(caller)), action }
 }
 
-// Returns an empty field at the end of the line.
+// Returns an empty field at the line's end. For so few bytes, a loop is quicker than `find_in`.
 fn next_field(line: [u8], edit at: Int) -> [u8] {
   start = line.skip(at, blanks)
-  at = start + (line[start..].find_in(blanks) else line.size - start)
+  at = start
+  while at < line.size and not blanks.has(line[at]) { at += 1 }
   line[start..at]
 }
 
