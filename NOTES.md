@@ -6,6 +6,11 @@
   full" while any slot is unallocated. Rule 6 is kept, so just then the page gets a reserved slot,
   and that cluster can't take a huge page until it comes back in. A strict reserve would need rule 6
   changed, or a refusal of its own.
+- **Is a tighter limit on a replay's memory worth slower replays?** Each process has a table of its
+  own, which is quick, but a contrived order of events can strand the memory between them, so
+  README.md's figure for any order is some twenty times the typical one. Keeping all pages in blocks
+  of one size would close that gap. The designs that were tried made some replays up to twice as
+  slow, which the owner ruled out.
 
 ## Rules that must always hold
 1. No slot is ever held by two owners at once, where an owner is a caller or a thread's cache.

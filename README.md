@@ -31,10 +31,11 @@ largest batch, a fill of 90 averages 78%, or 64% with one worker.
 There can be 256 workers and stripes in all, so the default stripes leave room for 240 workers.
 It exits with 1 if it sees a rule broken, 2 for a bad option or trace, and 3 if the output can't be
 written.
-At its peak it needs about 40 bytes of memory a slot at the default fill, from 25 if the device is
-unused to 48 if it's full. That rises to about 80 with `--batch 1`, and 235 with `--cluster-size 1`,
-and by up to 10 for a cluster size just above a power of two. It doesn't check beforehand that the
-machine has that much. If memory runs out, it exits with 102, or the system may kill it.
+At its peak the random load needs about 40 bytes of memory a slot at the default fill, from 25 if
+the device is unused to 48 if it's full. That rises to about 80 with `--batch 1`, and 235 with
+`--cluster-size 1`, and by up to 10 for a cluster size just above a power of two. A replay's figures
+are below. The program doesn't check beforehand that the machine has that much. If memory runs out,
+it exits with 102, or the system may kill it.
 A nearly full device is slow, since each recall takes every lock. On 4 cores, `--fill 120` runs at a
 tenth of the default's speed, and 240 workers on a tiny device at a few hundredths or less.
 
@@ -74,8 +75,26 @@ still grows in step with that size, since each slot's holder is recorded: going 
 in take 1 to 2 ns more for each slot. So 30 million such events take about 10 seconds at the default
 of 256, 15 at 512, and two minutes at 4,096.
 
-Besides the device and the longest line, a replay needs about 70 bytes for each page that's out, if
-its name is short, and 80 more for each process that has any.
+### A replay's memory
+
+To size a machine, add up these. Count the most pages and processes that there ever are at once, and
+a huge page as one page. The figures are measured, and not proved.
+
+| For each | Bytes at the peak |
+|-|-|
+| slot | 48 |
+| cluster | 250 |
+| process that has a page out | 100 |
+| page that's out, typically | 70 to 100 |
+| page that's out, however its process's pages come and go | up to 220 |
+| **page that's out, for any order of events** | **allow 2,000** |
+| byte of a name that's longer than 16, and of the longest line | 2 |
+
+Take just one of the three rows for pages. The last is for traces in which wave after wave of
+processes, each with more pages than the last, exit or shrink and leave a few behind. The memory
+between those few is then in pieces too small for the next wave. Fourteen waves took about 200
+bytes a page, and the worst trace that we could build, with some 90, took 1,300. Waves of ever
+longer names can do the same to the memory for names, so then count each wave's names separately.
 
 ### Reserving clusters
 

@@ -7,9 +7,20 @@ import ./layout { Span }
 pub type Pages { by_process: Map<Caller, Table> = Map() }
 
 type Table {
-  by_name: Map<List<u8>, Span> = Map(),
+  by_name: Map<List<u8>, Slots> = Map(),
   most: Size = 0,  // the most pages that it has had since it last shrank
 }
+
+// A Span in half the bytes, since there's one for each page.
+data Slots { first: u32, last: u32 }
+
+fn Slots.of(span: Span) -> Slots {
+  claim result.span() == span
+
+  Slots { first: u32(span.first), last: u32(span.first + span.size - 1) }
+}
+
+fn Slots.span(self) -> Span { Span { first: @first, size: Int(@last) - @first + 1 } }
 
 pub fn Pages.new() -> Pages { Pages {} }
 
@@ -19,22 +30,22 @@ pub fn Pages.has(self, process: Caller, name: [u8]) -> Bool {
 
 pub fn Pages.add(edit self, process: Caller, name: [u8], span: Span) {
   edit table = @by_process.get_or_insert_by(process, () => Table {})
-  table.by_name[name] = span
+  table.by_name[name] = Slots.of(span)
   table.most = max(table.most, table.by_name.size)
 }
 
 // Returns none if the page isn't out.
 pub fn Pages.remove(edit self, process: Caller, name: [u8]) -> Span? {
   edit table = @by_process.get(process) else return none
-  span = try table.by_name.swap_remove(name)
+  slots = try table.by_name.swap_remove(name)
   if table.by_name.is_empty() { @by_process.swap_remove(process) } else { table.trim() }
-  span
+  slots.span()
 }
 
 // A Map keeps its largest size, so without this, processes that took turns to fill the device would
-// each keep a table as large as that.
+// each keep a table as large as that. Waiting until a third has gone spreads the cost of shrinking.
 fn Table.trim(edit self) {
-  if @by_name.size > @most / 4 { return }
+  if @by_name.size > @most * 2 / 3 { return }
   @by_name.shrink_to_fit()
   @most = @by_name.size
 }
@@ -42,13 +53,13 @@ fn Table.trim(edit self) {
 // Returns the slots of all the process's pages, lowest first.
 pub fn Pages.remove_all(edit self, process: Caller) -> List<Span> {
   table = @by_process.swap_remove(process) else return []
-  var spans = table.by_name.values()
+  var spans = table.by_name.map((_, slots) => slots.span())
   spans.sort_by_int(span => span.first)
   spans
 }
 
 pub fn Pages.for_each<E>(self, visit: fn(Caller, Span) fails E) {
   for process, table in @by_process {
-    for _, span in table.by_name { visit(process, span) }
+    for _, slots in table.by_name { visit(process, slots.span()) }
   }
 }

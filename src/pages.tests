@@ -33,12 +33,19 @@ test "a process's pages are removed together, lowest first" {
   expect left == [(bo, one(1))]
 }
 
+test "a page keeps its slots, at the ends of the largest device too" {
+  span = each(one(0), one((1 << 32) - 1), Span { first: 0, size: 1 << 32 })
+  var pages = Pages()
+  pages.add(ann, "a", span)
+  expect pages.remove(ann, "a") == span
+}
+
 test "a process's table shrinks with its pages, and goes with the last one" {
   var pages = Pages()
   for slot in 0..100 { pages.add(ann, "{slot}", one(slot)) }
   for slot in 0..100 {
     table = pages.by_process[ann]
-    expect table.most < 4 * table.by_name.size
+    expect 2 * table.most < 3 * table.by_name.size
     expect pages.remove(ann, "{slot}") == one(slot)
   }
 
