@@ -785,6 +785,7 @@ test "the report shows the reserve, whose clusters count like any others" with s
     Trace
       events                                       2
       ordinary pages out                           2
+      of those, in reserved clusters               0
       refused, as the device was full              0
       huge pages out                               0
       refused, with no whole cluster               0
@@ -826,6 +827,77 @@ test "the report shows the reserve, whose clusters count like any others" with s
     arguments = "--replay - --workers 1 --slots 16 --cluster-size 4 --reserve 2"
     result = run_command(arguments, input: "0 out 1 a\n0 out 1 b\n")
     expect result == CommandResult { stdout: expected }
+  })
+}
+
+test "the report counts the ordinary pages that got reserved slots, even if they came back in"
+    with scenarios {
+  input = """
+    0 out 1 a
+    0 out 1 b
+    0 out 1 c
+    0 out 1 d
+    0 out 1 e
+    0 in 1 a
+    0 in 1 b
+    0 in 1 d
+    0 out 1 f
+    0 huge 2 h
+
+    """
+
+  expected = """
+    Device
+      slots                                        6
+      clusters                                     3
+      stripes                                      1
+      workers                                      1
+      reserved clusters                            2
+
+    Trace
+      events                                      10
+      ordinary pages out                           6
+      of those, in reserved clusters               3
+      refused, as the device was full              0
+      huge pages out                               0
+      refused, with no whole cluster               1
+      slots freed                                  3
+      other events refused                         0
+
+    Contention
+      allocations served locally                   1    16.7%
+      shared locks taken                          21
+
+    Clusters moved
+      drawn wholly free                            4
+      drawn partly used                            1
+      recalls under pressure                       3
+      given back in recalls                        0
+
+    Slots at the end
+      allocated                                    3    50.0%
+      cached                                       1    16.7%
+      free                                         2    33.3%
+
+    Fragmentation
+      wholly free clusters                         0
+      partly used clusters                         2
+      full clusters                                0
+      cached clusters                              1
+      runs of unallocated slots                    3
+      longest run                                  1
+      free slots that are scattered           100.0%
+
+    Slots lost to partial clusters
+      in caches                                    1    16.7%
+      in the pool                                  2    33.3%
+      in all                                       3    50.0%
+
+    """
+
+  with_tool(() => {
+    arguments = "--replay - --workers 1 --slots 6 --cluster-size 2 --reserve 2"
+    expect run_command(arguments, input: input) == CommandResult { stdout: expected }
   })
 }
 

@@ -69,6 +69,15 @@ expect 'refused, with no whole cluster' 0
 replay half.trace --reserve 1024
 expect 'refused, as the device was full' 0
 
+# One spell of pressure spoils the whole reserve, and the report says so.
+awk 'BEGIN {
+  for (i = 0; i < 262144; i++) print 0, "out", 0, i
+  for (i = 0; i < 262144; i++) if (i % 256) print 0, "in", 0, i
+  for (i = 0; i < 40; i++) print 0, "huge", 1, i
+}' | replay - --reserve 40
+expect 'refused, with no whole cluster' 40
+expect 'of those, in reserved clusters' 10240
+
 # An answer is printed without waiting for the rest of the trace.
 mkfifo events answers
 timeout 60 "$PROGRAM" --replay events --answers > answers &
