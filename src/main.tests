@@ -901,6 +901,36 @@ test "the report counts the ordinary pages that got reserved slots, even if they
   })
 }
 
+type Few = Int where 1 <= it <= 3
+type Reserved = Int where 0 <= it <= 3
+type Verb = out | huge | page_in
+
+test "the report's count of pages in reserved clusters agrees with the answers" (
+  cluster_size: Few,
+  reserved: Reserved,
+  events: List<(Few, Verb, Few, Bool)>,
+) with scenarios {
+  // There are three full-sized clusters, and a short one unless each has a single slot.
+  slots = 4 * cluster_size - 1
+  arguments = "--replay - --slots {slots} --cluster-size {cluster_size} --reserve {reserved}"
+  input = events
+    .map(((worker, verb, process, page)) => {
+      "{worker} {verb.name.trim_prefix("page_")} {process} {page}\n"
+    })
+    .join("")
+
+  with_tool(() => {
+    answers = run_command("{arguments} --answers", input: input).stdout.lines()
+    count = answers.count(answer => {
+      answer.cut_text(": slot ").1?.to_int() is some(slot)
+        and 3 - reserved <= slot / cluster_size < 3
+    })
+
+    shown = figure(run_command(arguments, input: input).stdout, "of those, in reserved clusters")
+    expect if reserved == 0 { shown is none } else { shown == "{count}" }
+  })
+}
+
 test "a reserve of 0 changes nothing" with scenarios {
   arguments = "--replay - --workers 3 --slots 12 --cluster-size 4" + each("", " --answers")
   with_tool(() => {
