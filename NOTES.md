@@ -1,11 +1,6 @@
 # Notes
 
 ## Open questions about the spec
-- **Should an ordinary page be refused when only reserved slots are left?** The ticket for
-  `--reserve` has workers pass over reserved clusters, with no exception, but rule 6 forbids "device
-  full" while any slot is unallocated. Rule 6 is kept, so just then the page gets a reserved slot,
-  and that cluster can't take a huge page until it comes back in. A strict reserve would need rule 6
-  changed, or a refusal of its own.
 - **Is a tighter limit on a replay's memory worth slower replays?** Each process has a table of its
   own, which is quick, but a contrived order of events can strand the memory between them, so
   README.md's figure for any order is some twenty times the typical one. Keeping all pages in blocks

@@ -107,8 +107,10 @@ sooner to a recall and to partly used ones. **An ordinary page still gets a rese
 other slot is allocated,** since the device isn't full. That takes a recall for each such page, and
 the cluster stays in the pool.
 
-If N is above 0, the report's Device section ends with `reserved clusters`. In every other figure
-they count like any others.
+If N is above 0, the report's Device section ends with `reserved clusters`, and `ordinary pages out`
+is followed by `of those, in reserved clusters`. That counts the ordinary pages that were given a
+reserved slot, including those that came back in. One such page keeps its cluster from huge pages
+for as long as it's out. In every other figure, reserved clusters count like any others.
 
 ## Reading the report
 

@@ -1,7 +1,7 @@
 // Runs a trace's events on the manager, one at a time.
 import io
 import ./cluster { Caller }
-import ./layout { Slot, Span }
+import ./layout { Layout, Slot, Span }
 import ./pages { Pages }
 import ./shards { Shards }
 import ./snapshot { Fault, Snapshot }
@@ -35,6 +35,7 @@ pub Answer is Shown {
 pub data Tally {
   events: Int = 0,
   ordinary_out: Int = 0,
+  ordinary_in_reserve: Int = 0,  // those of `ordinary_out` that were given a reserved slot
   device_full: Int = 0,
   huge_out: Int = 0,
   no_whole_cluster: Int = 0,
@@ -42,10 +43,13 @@ pub data Tally {
   other_refusals: Int = 0,
 }
 
-fn Tally.count(edit self, answer: Answer) {
+fn Tally.count(edit self, answer: Answer, layout: Layout) {
   @events += 1
   match answer {
-    :slot(_) => @ordinary_out += 1
+    :slot(slot) => {
+      @ordinary_out += 1
+      if layout.reserve().zone_of(slot) is :reserved { @ordinary_in_reserve += 1 }
+    }
     :cluster(_) => @huge_out += 1
     :freed(count) => @slots_freed += count
     :device_full => @device_full += 1
@@ -114,7 +118,7 @@ fn Replay.new(swap: Swap) -> Replay {
 // Fails if the manager is seen to break a rule.
 fn Replay.apply(edit self, event: Event) -> Answer {
   answer = perform(edit @workers[event.worker], edit @pages, event)
-  @tally.count(answer)
+  @tally.count(answer, @swap.layout)
   answer
 }
 

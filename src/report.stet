@@ -20,7 +20,7 @@ pub fn text(swap: Swap, load: Load, outcome: Outcome) -> Text {
 pub fn replay_text(swap: Swap, outcome: replay.Outcome) -> Text {
   [
     device_section(swap),
-    trace_section(outcome.tally),
+    trace_section(swap, outcome.tally),
     contention_section(outcome.traffic, outcome.tally.ordinary_out),
     draws_section(outcome.traffic),
     end_sections(swap, outcome.snapshot),
@@ -58,10 +58,12 @@ fn load_section(load: Load, tally: Tally, elapsed: Duration) -> Text {
     + line("million operations a second", ratio(F64(operations), elapsed.micros(), places: 1))
 }
 
-fn trace_section(tally: replay.Tally) -> Text {
+fn trace_section(swap: Swap, tally: replay.Tally) -> Text {
+  in_reserve = row("of those, in reserved clusters", tally.ordinary_in_reserve)
   "Trace\n"
     + row("events", tally.events)
     + row("ordinary pages out", tally.ordinary_out)
+    + (if swap.layout.has_reserve() { in_reserve } else { "" })
     + row("refused, as the device was full", tally.device_full)
     + row("huge pages out", tally.huge_out)
     + row("refused, with no whole cluster", tally.no_whole_cluster)
