@@ -191,7 +191,8 @@ others can leave, so these hold in any order (src/steps.stet and src/device.stet
   held, and every other free slot is counted as scattered.
 - No worker allocates more slots in a batch than its share. A `--batch` is used unchanged if it fits
   the share, and refused if it doesn't. The default is the largest that fits, up to 32.
-- The workers are asked for the operations that were given, or else for the default above.
+- The load is run with a given `--operations` unchanged, and the default is worked out as above.
+  That each worker then makes that many is only tested.
 - The exit code is 1 exactly when a run stops for a broken rule.
 - A replay only writes answers if they were asked for.
 
