@@ -5,7 +5,7 @@
   own, which is quick, but a contrived order of events can strand the memory between them, so
   README.md's figure for any order is some twenty times the typical one. Keeping all pages in blocks
   of one size would close that gap. The designs that were tried made some replays up to twice as
-  slow, which the owner ruled out.
+  slow, so speed was kept, as the ticket about memory asked.
 
 ## Rules that must always hold
 1. No slot is ever held by two owners at once, where an owner is a caller or a thread's cache.

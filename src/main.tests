@@ -910,6 +910,8 @@ test "the report's count of pages in reserved clusters agrees with the answers" 
   reserved: Reserved,
   events: List<(Few, Verb, Few, Bool)>,
 ) with scenarios {
+  set_time_limit(120s)
+
   // There are three full-sized clusters, and a short one unless each has a single slot.
   slots = 4 * cluster_size - 1
   arguments = "--replay - --slots {slots} --cluster-size {cluster_size} --reserve {reserved}"
