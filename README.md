@@ -202,7 +202,7 @@ the one that gives a cluster back is proved never to panic.
 
 **Only tested:**
 - That each step holds the locks that it needs, and that the copy behaves as the locked shards do.
-  Simulated threads run in many orders, on devices of up to 9 slots with 2 to 4 workers. Their
+  Simulated threads run in many orders, on devices of up to 11 slots with 2 to 4 workers. Their
   answers have to match some sequential order of a plain model, and ownership and the total are
   checked at every step.
 - That a worker can use its cache while any other lock is held, and needs only one stripe's lock

@@ -1,5 +1,4 @@
-const ann = Caller(1)
-const bo = Caller(2)
+import ./fixtures { ann, bo }
 
 test "a new cluster hands out its slots in order, until it's full" {
   var cluster = Cluster.new(Span { first: 8, size: 2 })

@@ -1,15 +1,12 @@
 import ./cluster { Freeing }
-import ./layout { Count, Layout }
+import ./fixtures { device }
 import ./snapshot { view }
-
-fn device(slots: Count, workers: Count) -> Swap {
-  Swap { layout: Layout { slots, cluster_size: 4, stripes: 2 }, workers }
-}
 
 test "each worker makes its operations, and holds what it hasn't freed" (seed: u8) {
   (fill, batch) = each((1, 1), (60, 2), (300, 5))
   load = Load { operations: 25, fill, batch, seed }
-  outcome = simulate(only: [], () => run(device(14, 3), load))
+  swap = device(14, cluster_size: 4, stripes: 2, workers: 3)
+  outcome = simulate(only: [], () => run(swap, load))
   tally = outcome.tally
   expect tally.allocated + tally.device_full + tally.freed == 75
   expect outcome.snapshot.totals().allocated == tally.allocated - tally.freed
@@ -19,22 +16,21 @@ test "each worker makes its operations, and holds what it hasn't freed" (seed: u
 }
 
 test "the workers settle near the fill that was asked for" {
-  outcome = run(device(1000, 2), Load { operations: 4000, fill: 50, batch: 2, seed: 1 })
+  swap = device(1000, cluster_size: 4, stripes: 2, workers: 2)
+  outcome = run(swap, Load { operations: 4000, fill: 50, batch: 2, seed: 1 })
   expect 430 <= outcome.snapshot.totals().allocated <= 570
   expect outcome.tally.device_full == 0 and outcome.tally.refused > 0
 }
 
 test "a fill of over 100% runs into the end of the device" {
-  outcome = run(device(20, 2), Load { operations: 200, fill: 300, batch: 2, seed: 1 })
+  swap = device(20, cluster_size: 4, stripes: 2, workers: 2)
+  outcome = run(swap, Load { operations: 200, fill: 300, batch: 2, seed: 1 })
   expect outcome.tally.device_full > 0
 }
 
 // With one cluster and one worker, each free is one call of `Shards.free_cached`. There's a slot
 // for every operation, so a run takes the same course even if its frees are faked.
-const one_cluster = Swap {
-  layout: Layout { slots: 400, cluster_size: 400, stripes: 1 },
-  workers: 1,
-}
+const one_cluster = device(400, cluster_size: 400, stripes: 1, workers: 1)
 
 const light_load = Load { operations: 400, fill: 3, batch: 2, seed: 1 }
 
@@ -62,19 +58,21 @@ test "a run fails if the manager refuses a worker's own slot" {
   expect run(one_cluster, light_load) fails :wrong_holder(_)
 }
 
+const four_slots = device(4, cluster_size: 4, stripes: 2, workers: 1)
+
 test "a run ends with an audit of the device" {
   Shards.view_pooled.answer_next([view(0, "x...", :pooled(:wholly_free))])
-  expect run(device(4, 1), Load { ..light_load, operations: 0, batch: 1 }) fails :miscounted(0)
+  expect run(four_slots, Load { ..light_load, operations: 0, batch: 1 }) fails :miscounted(0)
 }
 
 test "a run ends by comparing the device with what the workers hold" {
   Shards.view_cached.answer_next(view(0, "....", :cached(0)))
-  expect run(device(4, 1), Load { ..light_load, operations: 1, batch: 1 }) fails :wrong_holder(0)
+  expect run(four_slots, Load { ..light_load, operations: 1, batch: 1 }) fails :wrong_holder(0)
 }
 
 test "each worker's choices depend on the seed and on its own number" {
   // With so much room, nothing but a worker's own choices decides how many slots it has each time.
-  swap = device(400, 3)
+  swap = device(400, cluster_size: 4, stripes: 2, workers: 3)
   var histories = Set<List<Int>>()
   for seed in [-1, 0, 1, 2] {
     runs = [10, 20, 30, 40].map(operations => {
@@ -90,7 +88,8 @@ test "each worker's choices depend on the seed and on its own number" {
 }
 
 fn holding(number: Size, take slots: List<Slot>) -> Driver {
-  Driver { ..Driver(device(4, 2), number, 0), batches: [slots] }
+  swap = device(4, cluster_size: 4, stripes: 2, workers: 2)
+  Driver { ..Driver(swap, number, 0), batches: [slots] }
 }
 
 test "the audit finds workers that disagree with the device, or with each other" {

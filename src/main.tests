@@ -1,5 +1,6 @@
 // These tests run the real main on a simulated machine.
 import server/scenarios { CommandResult, run_command, write_file }
+import ./fixtures { Few, FewOrNone, device }
 
 fn with_tool(scene: fn()) { scenarios.run(main, autostart: false, scene) }
 
@@ -55,13 +56,13 @@ test "a broken rule is named, with no report, and the exit code is 1" with scena
 
 test "the run is the one that the options ask for" with scenarios {
   seed = each(-7, 0, 1, 2, Int.max_value())
-  swap = Swap { layout: Layout { slots: 200, cluster_size: 8, stripes: 3 }, workers: 1 }
+  swap = device(200, cluster_size: 8, stripes: 3, workers: 1)
   demand = Load { operations: 300, fill: 70, batch: 5, seed }
   expected = report.text(swap, demand, load.run(swap, demand))
 
   with_tool(() => {
-    device = "--slots 200 --cluster-size 8 --stripes 3 --workers 1"
-    result = run_command("{device} --operations 300 --fill 70 --batch 5 --seed {seed}")
+    options = "--slots 200 --cluster-size 8 --stripes 3 --workers 1"
+    result = run_command("{options} --operations 300 --fill 70 --batch 5 --seed {seed}")
     expect result == CommandResult { stdout: expected }
   })
 }
@@ -457,22 +458,22 @@ test "a replay that fails its audit has no report, and the exit code is 1" with 
   })
 }
 
-fn expect_printed(device: Str, input: Str, answers: Str) {
+fn expect_printed(options: Str, input: Str, answers: Str) {
   with_tool(() => {
-    result = run_command("--replay - --answers {device}", input: input)
+    result = run_command("--replay - --answers {options}", input: input)
     expect result == CommandResult { stdout: answers }
   })
 }
 
 // Each line of a trace comes with the answer to it.
-fn expect_answers(device: Str, lines: [(Str, Str)]) {
+fn expect_answers(options: Str, lines: [(Str, Str)]) {
   var input = "", answers = ""
   for index, (line, answer) in lines {
     input.add("{line}\n")
     answers.add("{index + 1}: {answer}\n")
   }
 
-  expect_printed(device, input, answers)
+  expect_printed(options, input, answers)
 }
 
 test "each answer has its line's number, and each process has its own pages" with scenarios {
@@ -582,8 +583,8 @@ test "lines may end with CR LF, after a byte-order mark" with scenarios {
 }
 
 test "a CR that's the trace's last byte ends its line" with scenarios {
-  device = "--workers 1 --slots 8 --cluster-size 4"
-  expect_printed(device, "0 out 1 a\r\n0 in 1 a\r", "1: slot 0\n2: freed 1\n")
+  options = "--workers 1 --slots 8 --cluster-size 4"
+  expect_printed(options, "0 out 1 a\r\n0 in 1 a\r", "1: slot 0\n2: freed 1\n")
 }
 
 test "any other CR makes a bad line, even of a comment" with scenarios {
@@ -901,13 +902,11 @@ test "the report counts the ordinary pages that got reserved slots, even if they
   })
 }
 
-type Few = Int where 1 <= it <= 3
-type Reserved = Int where 0 <= it <= 3
 type Verb = out | huge | page_in
 
 test "the report's count of pages in reserved clusters agrees with the answers" (
   cluster_size: Few,
-  reserved: Reserved,
+  reserved: FewOrNone,
   events: List<(Few, Verb, Few, Bool)>,
 ) with scenarios {
   set_time_limit(120s)

@@ -58,8 +58,12 @@ pub data Model {
   huge: List<Slot> = [],  // the first slot of each huge page that still has all of its slots
 }
 
-pub fn Model.new(slots: Size, cluster_size: Count, reserved: Size) -> Model {
-  Model { holders: List<Caller?>.filled(slots, none), cluster_size, reserved }
+pub fn Model.new(layout: Layout) -> Model {
+  Model {
+    holders: List<Caller?>.filled(layout.slots, none),
+    cluster_size: layout.cluster_size,
+    reserved: layout.reserved,
+  }
 }
 
 fn Model.slots(self) -> List<Slot> { List.filled_by(@holders.size, slot => slot) }
@@ -132,12 +136,4 @@ fn Model.accepts_free_huge(edit self, caller: Caller, slot: Int, is_freed: Bool)
 
   for other in cluster { _ = @free(caller, other) }
   true
-}
-
-// A generated device has up to this many reserved clusters, and none about half of the time.
-pub type Reserving = Int where -2 <= it <= 3
-
-pub fn with_reserve(swap: Swap, most: Reserving) -> Swap {
-  reserved = most.clamp(0, swap.layout.slots / swap.layout.cluster_size)
-  Swap { ..swap, layout: Layout { ..swap.layout, reserved } }
 }

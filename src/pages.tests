@@ -1,7 +1,5 @@
 import sim
-
-const ann = Caller(1)
-const bo = Caller(2)
+import ./fixtures { ann, bo }
 
 fn one(first: Size) -> Span { Span { first, size: 1 } }
 

@@ -1,14 +1,10 @@
 import cores
 import ./cluster { Freeing }
-import ./layout { Count, Layout }
-import ./model { Model, Process, Reserving, caller_of, with_reserve }
+import ./fixtures { Few, FewOrNone, SmallDevice, WorkerNumber, device }
+import ./model { Model, Process, caller_of }
 import ./shards { Shards }
 import ./snapshot { view }
 import ./trace { Action }
-
-fn device(slots: Count, cluster_size: Count, stripes: Count, workers: Count) -> Swap {
-  Swap { layout: Layout { slots, cluster_size, stripes }, workers }
-}
 
 // Returns the answers to these lines, and then the outcome.
 fn play(swap: Swap, lines: [Str]) -> (List<Text>, Outcome) {
@@ -96,9 +92,6 @@ test "a replay ends by comparing the device with the pages that are out" {
   expect play(one_cluster, ["0 out 1 a", "0 out 1 b"]) fails Fault.two_owners(0)
 }
 
-type Few = Int where 1 <= it <= 3
-type SlotCount = Int where 1 <= it <= 7
-type WorkerNumber = Int where 0 <= it < 3
 type Name = a | b | c
 type Deed = out(Name) | huge(Name) | page_in(Name) | exit
 
@@ -145,15 +138,12 @@ fn PlainPages.accepts(edit self, process: Process, deed: Deed, answer: Answer) -
 }
 
 test "a replay agrees with a plain list of pages" (
-  slots: SlotCount,
-  cluster_size: Few,
-  stripes: Few,
-  reserving: Reserving,
+  generated: SmallDevice,
   steps: List<(WorkerNumber, Process, Deed)>,
 ) {
-  swap = with_reserve(device(slots, cluster_size, stripes, workers: 3), reserving)
+  swap = generated.swap()
   var replay = Replay(swap)
-  var plain = PlainPages { device: Model.new(slots, cluster_size, swap.layout.reserved) }
+  var plain = PlainPages { device: Model.new(swap.layout) }
   with Shards = swap.new_shards() {
     for (worker, process, deed) in steps {
       before = replay.finish()
@@ -174,10 +164,10 @@ type ClusterSize = Int where 1 <= it <= 40
 test "bringing huge pages back takes one shared lock each, whatever their size" (
   cluster_size: ClusterSize,
   stripes: Few,
-  reserving: Reserving,
+  reserved: FewOrNone,
   steps: List<(WorkerNumber, Process, Deed)>,
 ) {
-  swap = with_reserve(device(4 * cluster_size, cluster_size, stripes, workers: 3), reserving)
+  swap = device(4 * cluster_size, cluster_size, stripes, workers: 3, reserved: reserved)
   var replay = Replay(swap)
   with Shards = swap.new_shards() {
     for (worker, process, deed) in steps {

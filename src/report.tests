@@ -1,8 +1,8 @@
-import ./layout { Layout }
+import ./fixtures { device }
 import ./snapshot { Snapshot, view }
 
 test "each figure goes in its own row" {
-  swap = Swap { layout: Layout { slots: 20, cluster_size: 4, stripes: 2 }, workers: 3 }
+  swap = device(20, cluster_size: 4, stripes: 2, workers: 3)
   load = Load { operations: 1500, fill: 200, batch: 13, seed: 1 }
   outcome = Outcome {
     tally: Tally { allocated: 2000, device_full: 8, freed: 1992, refused: 11 },
@@ -82,7 +82,7 @@ test "each figure goes in its own row" {
 }
 
 test "a replay's counts go in their own rows, and only its ordinary pages can be served locally" {
-  swap = Swap { layout: Layout { slots: 4, cluster_size: 4, stripes: 1 }, workers: 1 }
+  swap = device(4, cluster_size: 4, stripes: 1, workers: 1)
   outcome = replay.Outcome {
     tally: replay.Tally {
       events: 1000,

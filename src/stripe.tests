@@ -1,4 +1,4 @@
-const ann = Caller(1)
+import ./fixtures { ann }
 
 fn stripe_of_two() -> Stripe {
   Stripe.new([Span { first: 0, size: 2 }, Span { first: 4, size: 2 }], Reserve {})

@@ -1,14 +1,12 @@
 import concurrency_check { Timing }
 import cores
-import ./model { Answer, Model, Request, Reserving, caller_of, perform, with_reserve }
+import ./fixtures { Few, SlotCount, SmallDevice, WorkerNumber, ann, bo, device }
+import ./model { Answer, Model, Request, caller_of, perform }
 import ./snapshot { Totals, view }
 import ./traffic { Locks }
 
-const ann = Caller(1)
-const bo = Caller(2)
-
 // Three clusters, which start at slots 0, 4 and 8.
-const small = Swap { layout: Layout { slots: 12, cluster_size: 4, stripes: 2 }, workers: 3 }
+const small = device(12, cluster_size: 4, stripes: 2, workers: 3)
 
 fn allocate_many(number: Size, count: Size) -> List<Slot?> {
   var worker = small.worker(number)
@@ -264,7 +262,7 @@ test "a huge page is freed whole, once, and only for its holder" with Shards = s
 }
 
 // Six clusters of two slots, of which those at slots 6, 8 and 10 are reserved.
-const half_reserved = with_reserve(device(12, cluster_size: 2, stripes: 2, workers: 2), 3)
+const half_reserved = device(12, cluster_size: 2, stripes: 2, workers: 2, reserved: 3)
 
 test "a huge page takes every reserved cluster first, beginning at its worker's stripe" {
   (number, firsts) = each((0, [8, 6, 10, 0, 4, 2]), (1, [6, 10, 8, 2, 0, 4]))
@@ -305,19 +303,12 @@ test "an ordinary page gets a reserved slot only when there's no other, even in 
   expect half_reserved.huge(0) == 8
 }
 
-type Few = Int where 1 <= it <= 3
-type SlotCount = Int where 1 <= it <= 6
-type WorkerNumber = Int where 0 <= it < 3
-
 test "the manager agrees with a plain list of holders" (
-  slots: SlotCount,
-  cluster_size: Few,
-  stripes: Few,
-  reserving: Reserving,
+  generated: SmallDevice,
   steps: List<(WorkerNumber, Request)>,
 ) {
-  swap = with_reserve(device(slots, cluster_size, stripes, workers: 3), reserving)
-  var model = Model.new(slots, cluster_size, swap.layout.reserved)
+  swap = generated.swap()
+  var model = Model.new(swap.layout)
   with Shards = swap.new_shards() {
     for (worker, request) in steps {
       before = swap.snapshot()
@@ -326,17 +317,15 @@ test "the manager agrees with a plain list of holders" (
 
       expect model.accepts(request, answer)
       expect after.holders() == model.holders
-      expect after.find_fault(slots) is none
+      expect after.find_fault(generated.slots) is none
       if answer is :freeing(freeing) and freeing is not :freed { expect after == before }
       if answer is :no_whole_cluster | :freeing_huge(false) { expect after == before }
     }
   }
 }
 
-type MoreSlots = Int where 1 <= it <= 11
-
 test "a huge page takes the first full-sized cluster that its worker would draw" (
-  slots: MoreSlots,
+  slots: SlotCount,
   cluster_size: Few,
   stripes: Few,
   steps: List<(WorkerNumber, Request)>,
@@ -371,8 +360,13 @@ test "the unreserved clusters are drawn as they would be on a device with no oth
   steps: List<(WorkerNumber, Request)>,
 ) {
   plain = device(clusters * cluster_size, cluster_size, stripes, workers: 3)
-  larger = device((clusters + reserved) * cluster_size, cluster_size, stripes, workers: 3)
-  swap = with_reserve(larger, reserved)
+  swap = device(
+    (clusters + reserved) * cluster_size,
+    cluster_size,
+    stripes,
+    workers: 3,
+    reserved: reserved,
+  )
   ordinary = steps.filter(((_, request)) => request is not :huge(_) | :inspect)
   answers = with Shards = plain.new_shards() {
     ordinary.map(((worker, request)) => perform(plain, worker, request))
@@ -391,14 +385,11 @@ test "the unreserved clusters are drawn as they would be on a device with no oth
 }
 
 test "a huge page's slots are reused just as if they'd been freed one by one" (
-  slots: MoreSlots,
-  cluster_size: Few,
-  stripes: Few,
-  reserving: Reserving,
+  generated: SmallDevice,
   earlier: List<(WorkerNumber, Request)>,
   later: List<(WorkerNumber, Request)>,
 ) {
-  swap = with_reserve(device(slots, cluster_size, stripes, workers: 3), reserving)
+  swap = generated.swap()
   trails = [true, false].map(is_at_once => with Shards = swap.new_shards() {
     var worker = swap.worker(0)
     owner = Caller(9)
@@ -411,7 +402,7 @@ test "a huge page's slots are reused just as if they'd been freed one by one" (
       for offset in 0..span.size { expect worker.free(owner, span.first + offset) == :freed }
     }
 
-    steps = later + List.filled(slots, (0, Request.allocate(:ann)))
+    steps = later + List.filled(generated.slots, (0, Request.allocate(:ann)))
     steps.map(((number, request)) => perform(swap, number, request))
   })
 
@@ -419,13 +410,10 @@ test "a huge page's slots are reused just as if they'd been freed one by one" (
 }
 
 test "each lock that a worker takes is counted, as its own or as shared" (
-  slots: SlotCount,
-  cluster_size: Few,
-  stripes: Few,
-  reserving: Reserving,
+  generated: SmallDevice,
   steps: List<(WorkerNumber, Request)>,
 ) {
-  swap = with_reserve(device(slots, cluster_size, stripes, workers: 3), reserving)
+  swap = generated.swap()
   var workers = List.filled_by(3, number => swap.worker(number)), own_frees = 0, huge_locks = 0
   with Shards = swap.new_shards() {
     for (number, request) in steps {
@@ -437,7 +425,7 @@ test "each lock that a worker takes is counted, as its own or as shared" (
           // Each stripe is tried under its own lock, and any further tries share one block.
           tries = Shards.allocate_huge.calls.size
           _ = worker.allocate_huge(caller_of(process))
-          huge_locks += min(Shards.allocate_huge.calls.size - tries, stripes + 1)
+          huge_locks += min(Shards.allocate_huge.calls.size - tries, generated.stripes + 1)
         }
         :free(process, slot) => _ = worker.free(caller_of(process), slot)
         :free_huge(process, slot) => _ = worker.free_huge(caller_of(process), slot)
@@ -471,10 +459,6 @@ test "each lock that a worker takes is counted, as its own or as shared" (
   }
 }
 
-fn device(slots: Count, cluster_size: Count, stripes: Count, workers: Count) -> Swap {
-  Swap { layout: Layout { slots, cluster_size, stripes }, workers }
-}
-
 // These are so small that the workers keep running out, and taking each other's clusters.
 const cramped_devices: List<Swap> = [
   device(5, cluster_size: 2, stripes: 2, workers: 3),  // a short last cluster
@@ -483,14 +467,13 @@ const cramped_devices: List<Swap> = [
   device(3, cluster_size: 4, stripes: 3, workers: 3),  // one cluster, and stripes with none
   device(6, cluster_size: 2, stripes: 1, workers: 3),  // one lock over the pool
   device(9, cluster_size: 3, stripes: 3, workers: 4),  // more workers than clusters
-  with_reserve(device(5, cluster_size: 2, stripes: 2, workers: 3), 1),
-  with_reserve(device(4, cluster_size: 2, stripes: 2, workers: 3), 2),  // nothing unreserved
+  device(5, cluster_size: 2, stripes: 2, workers: 3, reserved: 1),
+  device(4, cluster_size: 2, stripes: 2, workers: 3, reserved: 2),  // nothing unreserved
 ]
 
 // Runs each worker's requests on a thread of its own, and expects that some order of all the calls
 // explains their answers and what the device holds afterward.
 fn expect_sequential(swap: Swap, scripts: [List<Request>]) {
-  slots = swap.layout.slots
   with Shards = swap.new_shards() {
     workers = List.filled_by(scripts.size, worker => worker)
     record = simulate(only: [], () => cores.map(workers, worker => {
@@ -499,13 +482,13 @@ fn expect_sequential(swap: Swap, scripts: [List<Request>]) {
 
     calls = concurrency_check.merge(record + [[recorded_call(swap, 0, :inspect)]])
     expect calls.all(call => call.result is not none)
-    start = Model.new(slots, swap.layout.cluster_size, swap.layout.reserved)
+    start = Model.new(swap.layout)
     violation = concurrency_check.find_violation(start, calls, (edit model, call) => {
       call.result is some(answer) and model.accepts(call.request, answer)
     })
 
     expect violation is none
-    expect swap.snapshot().find_fault(slots) is none
+    expect swap.snapshot().find_fault(swap.layout.slots) is none
   }
 }
 
@@ -525,14 +508,10 @@ test "concurrent calls match some sequential order" (a: Script, b: Script, c: Sc
 }
 
 test "concurrent calls match some sequential order on any small device" (
-  slots: SlotCount,
-  cluster_size: Few,
-  stripes: Few,
-  reserving: Reserving,
+  generated: SmallDevice,
   scripts: Scripts,
 ) {
-  swap = with_reserve(device(slots, cluster_size, stripes, scripts.size), reserving)
-  expect_sequential(swap, scripts)
+  expect_sequential(generated.swap(workers: scripts.size), scripts)
 }
 
 test "frees that chase a moving cluster match some sequential order" {
@@ -566,7 +545,7 @@ test "a huge page's free that races with other frees and draws matches some sequ
 }
 
 test "pages that race with a reserved cluster's coming free match some sequential order" {
-  swap = with_reserve(device(3, cluster_size: 1, stripes: 2, workers: 3), each(1, 2))
+  swap = device(3, cluster_size: 1, stripes: 2, workers: 3, reserved: each(1, 2))
   expect_sequential(swap, [
     [:huge(:ann), :free(:ann, 2), :inspect, :huge(:ann), :free(:ann, 1)],
     [:huge(:bo), :huge(:bo), :free(:bo, 2)],
