@@ -2,19 +2,7 @@
 # Runs the built program, $PROGRAM, on real threads. It audits each run itself, and exits with 1 if
 # a rule was broken.
 set -eu
-
-# No run here should take more than a few seconds.
-run() {
-  arguments=$*
-  timeout 60 "$PROGRAM" "$@" > out || { echo "with '$arguments', it exited with $?"; exit 1; }
-}
-
-# Prints the first figure in the report's row that has this label.
-figure() { sed -n "s/^  $1  *\([0-9][0-9,]*\).*/\1/p" out | tr -d ,; }
-
-expect() {
-  test "$@" || { echo "with '$arguments', expected $*"; cat out; exit 1; }
-}
+. "$(dirname "$0")/helpers.sh"
 
 # Also checks that the slots add up, and that callers hold just what they haven't freed.
 run_and_count() {
