@@ -1,11 +1,11 @@
 // These tests run the real main on a simulated machine.
 import server/scenarios { CommandResult, run_command, write_file }
-import ./fixtures { Few, FewOrNone, device }
+import ./fixtures { device }
 
-fn with_tool(scene: fn()) { scenarios.run(main, autostart: false, scene) }
+pub fn with_tool(scene: fn()) { scenarios.run(main, autostart: false, scene) }
 
 // Returns the first figure in the report's row that has this label.
-fn figure(report: Str, label: Str) -> Str? {
+pub fn figure(report: Str, label: Str) -> Str? {
   row = try report.lines().first_where(line => line.starts_with("  {label}  "))
   row[2 + label.size..].words().first()
 }
@@ -180,77 +180,8 @@ test "a seed keeps giving the same choices" with scenarios {
   })
 }
 
-test "a trace in a file gives a report with no timings" with scenarios {
-  trace = """
-    0 out 1 a
-    0 out 1 b
-    1 out 2 a
-    0 out 1 c
-    0 out 2 b
-    0 out 1 d
-    1 in 1 b
-    0 in 2 a
-    1 out 1 d
-    1 exit 2
-
-    """
-
-  expected = """
-    Device
-      slots                                       14
-      clusters                                     4
-      stripes                                      2
-      workers                                      2
-
-    Trace
-      events                                      10
-      ordinary pages out                           6
-      refused, as the device was full              0
-      huge pages out                               0
-      refused, with no whole cluster               0
-      slots freed                                  3
-      other events refused                         1
-
-    Contention
-      allocations served locally                   3    50.0%
-      shared locks taken                          11
-
-    Clusters moved
-      drawn wholly free                            3
-      drawn partly used                            0
-      recalls under pressure                       0
-      given back in recalls                        0
-
-    Slots at the end
-      allocated                                    3    21.4%
-      cached                                       7    50.0%
-      free                                         4    28.6%
-
-    Fragmentation
-      wholly free clusters                         1
-      partly used clusters                         1
-      full clusters                                0
-      cached clusters                              2
-      runs of unallocated slots                    3
-      longest run                                  5
-      free slots that are scattered            50.0%
-
-    Slots lost to partial clusters
-      in caches                                    7    50.0%
-      in the pool                                  2    14.3%
-      in all                                       9    64.3%
-
-    """
-
-  with_tool(() => {
-    write_file("day.trace", trace)
-    result = run_command("--replay day.trace --workers 2 --slots 14 --cluster-size 4")
-    expect result == CommandResult { stdout: expected }
-  })
-}
-
 // Huge pages come from the pool and from caches, and are refused while each cluster has a page.
-const huge_trace = """
+pub const huge_trace = """
   0 out 1 a
   1 out 1 b
   2 out 1 c
@@ -268,152 +199,6 @@ const huge_trace = """
   1 in 2 H
 
   """
-
-test "huge pages are counted apart from ordinary ones, and are neither draws nor recalls"
-    with scenarios {
-  with_tool(() => {
-    result = run_command("--replay - --workers 3 --slots 12 --cluster-size 4", input: huge_trace)
-    expect result.exit_code == 0
-    for (label, count) in [
-      ("events", "15"),
-      ("ordinary pages out", "4"),
-      ("refused, as the device was full", "0"),
-      ("huge pages out", "3"),
-      ("refused, with no whole cluster", "2"),
-      ("slots freed", "8"),
-      ("other events refused", "1"),
-      ("drawn wholly free", "3"),
-      ("drawn partly used", "0"),
-      ("recalls under pressure", "0"),
-      ("given back in recalls", "0"),
-      ("allocated", "8"),
-      ("cached", "0"),
-      ("free", "4"),
-      ("wholly free clusters", "1"),
-      ("full clusters", "2"),
-    ] {
-      expect figure(result.stdout, label) == count
-    }
-  })
-}
-
-test "a huge page comes back in under one shared lock" with scenarios {
-  expected = """
-    Device
-      slots                                        8
-      clusters                                     2
-      stripes                                      1
-      workers                                      1
-
-    Trace
-      events                                       2
-      ordinary pages out                           0
-      refused, as the device was full              0
-      huge pages out                               1
-      refused, with no whole cluster               0
-      slots freed                                  4
-      other events refused                         0
-
-    Contention
-      allocations served locally                   0        -
-      shared locks taken                           2
-
-    Clusters moved
-      drawn wholly free                            0
-      drawn partly used                            0
-      recalls under pressure                       0
-      given back in recalls                        0
-
-    Slots at the end
-      allocated                                    0     0.0%
-      cached                                       0     0.0%
-      free                                         8   100.0%
-
-    Fragmentation
-      wholly free clusters                         2
-      partly used clusters                         0
-      full clusters                                0
-      cached clusters                              0
-      runs of unallocated slots                    1
-      longest run                                  8
-      free slots that are scattered             0.0%
-
-    Slots lost to partial clusters
-      in caches                                    0     0.0%
-      in the pool                                  0     0.0%
-      in all                                       0     0.0%
-
-    """
-
-  with_tool(() => {
-    arguments = "--replay - --workers 1 --slots 8 --cluster-size 4"
-    result = run_command(arguments, input: "0 huge 1 h\n0 in 1 h\n")
-    expect result == CommandResult { stdout: expected }
-  })
-}
-
-test "an exit takes one shared lock for each huge page" with scenarios {
-  expected = """
-    Device
-      slots                                       16
-      clusters                                     4
-      stripes                                      2
-      workers                                      2
-
-    Trace
-      events                                       4
-      ordinary pages out                           1
-      refused, as the device was full              0
-      huge pages out                               2
-      refused, with no whole cluster               0
-      slots freed                                  9
-      other events refused                         0
-
-    Contention
-      allocations served locally                   0     0.0%
-      shared locks taken                           8
-
-    Clusters moved
-      drawn wholly free                            1
-      drawn partly used                            0
-      recalls under pressure                       0
-      given back in recalls                        0
-
-    Slots at the end
-      allocated                                    0     0.0%
-      cached                                       4    25.0%
-      free                                        12    75.0%
-
-    Fragmentation
-      wholly free clusters                         3
-      partly used clusters                         0
-      full clusters                                0
-      cached clusters                              1
-      runs of unallocated slots                    1
-      longest run                                 16
-      free slots that are scattered             0.0%
-
-    Slots lost to partial clusters
-      in caches                                    4    25.0%
-      in the pool                                  0     0.0%
-      in all                                       4    25.0%
-
-    """
-
-  with_tool(() => {
-    arguments = "--replay - --workers 2 --slots 16 --cluster-size 4"
-    result = run_command(arguments, input: "0 out 1 a\n1 huge 1 h\n0 huge 1 i\n1 exit 1\n")
-    expect result == CommandResult { stdout: expected }
-  })
-}
-
-test "a trace with no events leaves the device free" with scenarios {
-  with_tool(() => {
-    result = run_command("--replay - --slots 8 --stripes 3", input: each("", "\n# nothing\n \t\n"))
-    expect result.exit_code == 0 and figure(result.stdout, "stripes") == "3"
-    expect figure(result.stdout, "events") == "0" and figure(result.stdout, "free") == "8"
-  })
-}
 
 test "the random load's options can't be given with a trace, even at their defaults"
     with scenarios {
@@ -755,189 +540,6 @@ test "the device isn't full while a reserved slot is free" with scenarios {
     ("0 exit 1", "freed 2"),
     ("0 huge 3 h", "slots 2-3"),
   ])
-}
-
-test "with every cluster reserved, each ordinary page is a recall and a draw" with scenarios {
-  with_tool(() => {
-    input = "0 out 1 a\n1 out 1 b\n"
-    report = run_command("--replay - --slots 8 --cluster-size 4 --reserve 2", input: input).stdout
-    for (label, count) in [
-      ("ordinary pages out", "2"),
-      ("recalls under pressure", "2"),
-      ("drawn wholly free", "1"),
-      ("drawn partly used", "1"),
-      ("cached", "0"),
-      ("wholly free clusters", "1"),
-    ] {
-      expect figure(report, label) == count
-    }
-  })
-}
-
-test "the report shows the reserve, whose clusters count like any others" with scenarios {
-  expected = """
-    Device
-      slots                                       16
-      clusters                                     4
-      stripes                                      1
-      workers                                      1
-      reserved clusters                            2
-
-    Trace
-      events                                       2
-      ordinary pages out                           2
-      of those, in reserved clusters               0
-      refused, as the device was full              0
-      huge pages out                               0
-      refused, with no whole cluster               0
-      slots freed                                  0
-      other events refused                         0
-
-    Contention
-      allocations served locally                   1    50.0%
-      shared locks taken                           2
-
-    Clusters moved
-      drawn wholly free                            1
-      drawn partly used                            0
-      recalls under pressure                       0
-      given back in recalls                        0
-
-    Slots at the end
-      allocated                                    2    12.5%
-      cached                                       2    12.5%
-      free                                        12    75.0%
-
-    Fragmentation
-      wholly free clusters                         3
-      partly used clusters                         0
-      full clusters                                0
-      cached clusters                              1
-      runs of unallocated slots                    1
-      longest run                                 14
-      free slots that are scattered             0.0%
-
-    Slots lost to partial clusters
-      in caches                                    2    12.5%
-      in the pool                                  0     0.0%
-      in all                                       2    12.5%
-
-    """
-
-  with_tool(() => {
-    arguments = "--replay - --workers 1 --slots 16 --cluster-size 4 --reserve 2"
-    result = run_command(arguments, input: "0 out 1 a\n0 out 1 b\n")
-    expect result == CommandResult { stdout: expected }
-  })
-}
-
-test "the report counts the ordinary pages that got reserved slots, even if they came back in"
-    with scenarios {
-  input = """
-    0 out 1 a
-    0 out 1 b
-    0 out 1 c
-    0 out 1 d
-    0 out 1 e
-    0 in 1 a
-    0 in 1 b
-    0 in 1 d
-    0 out 1 f
-    0 huge 2 h
-
-    """
-
-  expected = """
-    Device
-      slots                                        6
-      clusters                                     3
-      stripes                                      1
-      workers                                      1
-      reserved clusters                            2
-
-    Trace
-      events                                      10
-      ordinary pages out                           6
-      of those, in reserved clusters               3
-      refused, as the device was full              0
-      huge pages out                               0
-      refused, with no whole cluster               1
-      slots freed                                  3
-      other events refused                         0
-
-    Contention
-      allocations served locally                   1    16.7%
-      shared locks taken                          21
-
-    Clusters moved
-      drawn wholly free                            4
-      drawn partly used                            1
-      recalls under pressure                       3
-      given back in recalls                        0
-
-    Slots at the end
-      allocated                                    3    50.0%
-      cached                                       1    16.7%
-      free                                         2    33.3%
-
-    Fragmentation
-      wholly free clusters                         0
-      partly used clusters                         2
-      full clusters                                0
-      cached clusters                              1
-      runs of unallocated slots                    3
-      longest run                                  1
-      free slots that are scattered           100.0%
-
-    Slots lost to partial clusters
-      in caches                                    1    16.7%
-      in the pool                                  2    33.3%
-      in all                                       3    50.0%
-
-    """
-
-  with_tool(() => {
-    arguments = "--replay - --workers 1 --slots 6 --cluster-size 2 --reserve 2"
-    expect run_command(arguments, input: input) == CommandResult { stdout: expected }
-  })
-}
-
-type Verb = out | huge | page_in
-
-test "the report's count of pages in reserved clusters agrees with the answers" (
-  cluster_size: Few,
-  reserved: FewOrNone,
-  events: List<(Few, Verb, Few, Bool)>,
-) with scenarios {
-  set_time_limit(120s)
-
-  // There are three full-sized clusters, and a short one unless each has a single slot.
-  slots = 4 * cluster_size - 1
-  arguments = "--replay - --slots {slots} --cluster-size {cluster_size} --reserve {reserved}"
-  input = events
-    .map(((worker, verb, process, page)) => {
-      "{worker} {verb.name.trim_prefix("page_")} {process} {page}\n"
-    })
-    .join("")
-
-  with_tool(() => {
-    answers = run_command("{arguments} --answers", input: input).stdout.lines()
-    count = answers.count(answer => {
-      answer.cut_text(": slot ").1?.to_int() is some(slot)
-        and 3 - reserved <= slot / cluster_size < 3
-    })
-
-    shown = figure(run_command(arguments, input: input).stdout, "of those, in reserved clusters")
-    expect if reserved == 0 { shown is none } else { shown == "{count}" }
-  })
-}
-
-test "a reserve of 0 changes nothing" with scenarios {
-  arguments = "--replay - --workers 3 --slots 12 --cluster-size 4" + each("", " --answers")
-  with_tool(() => {
-    expect run_command("{arguments} --reserve 0", input: huge_trace)
-      == run_command(arguments, input: huge_trace)
-  })
 }
 
 test "a reserve has to be from 0 to the number of full-sized clusters" with scenarios {
