@@ -50,6 +50,19 @@ test "each answer has its line's number, and each process has its own pages" wit
     """)
 }
 
+test "a number may have leading zeros, and a name is any word, compared exactly" with scenarios {
+  expect_answers("--workers 2 --slots 8 --cluster-size 4", [
+    ("\u{feff}00 out 007 a", "slot 0"),
+    ("0 out 7 A", "slot 1"),
+    ("0 out 7 #", "slot 2"),
+    ("0 out 7 é", "slot 3"),
+    ("01 out 07 a", "refused: already out"),
+    ("1 in 7 #", "freed 1"),
+    ("1 in 7 e", "refused: not out"),
+    ("1 exit 0007", "freed 3"),
+  ])
+}
+
 test "a full device refuses a page, and an exit makes room for a huge one" with scenarios {
   expect_answers("--workers 2 --slots 4 --cluster-size 2", [
     ("0 out 1 a", "slot 0"),
@@ -113,6 +126,32 @@ test "a huge page takes an unused cluster from the lowest-numbered cache" with s
     15: freed 4
 
     """)
+}
+
+test "a huge page is a single slot if a cluster is" with scenarios {
+  expect_answers("--workers 2 --slots 3 --cluster-size 1", [
+    ("0 huge 1 h", "slots 0-0"),
+    ("1 out 1 a", "slot 1"),
+    ("0 huge 1 i", "slots 2-2"),
+    ("1 huge 1 j", "refused: no whole cluster"),
+    ("0 in 1 a", "freed 1"),
+    ("0 huge 1 j", "slots 1-1"),
+    ("1 in 1 h", "freed 1"),
+    ("1 out 1 a", "slot 0"),
+    ("0 exit 1", "freed 3"),
+  ])
+}
+
+test "a device that's smaller than a cluster only serves ordinary pages" with scenarios {
+  expect_answers("--workers 2 --slots 3 --cluster-size 4", [
+    ("0 huge 1 h", "refused: no whole cluster"),
+    ("0 out 1 a", "slot 0"),
+    ("1 out 1 b", "slot 1"),
+    ("0 out 1 c", "slot 2"),
+    ("1 out 1 d", "refused: device full"),
+    ("1 exit 1", "freed 3"),
+    ("0 huge 1 h", "refused: no whole cluster"),
+  ])
 }
 
 // The reserve

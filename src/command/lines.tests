@@ -28,6 +28,16 @@ test "the answers before a bad line are still printed" with scenarios {
   })
 }
 
+test "the largest process number is accepted, and the next makes a bad line" with scenarios {
+  with_tool(() => {
+    input = "0 out 4294967295 a\n0 in 4294967296 a\n0 exit 4294967295\n"
+    result =
+      run_command("--replay - --workers 1 --slots 8 --cluster-size 4 --answers", input: input)
+    expect result.exit_code == 2 and result.stdout == "1: slot 0\n"
+    expect result.stderr.contains("line 2")
+  })
+}
+
 test "a trace that can't be read exits with 2" with scenarios {
   with_tool(() => {
     write_file("folder/day.trace", "")

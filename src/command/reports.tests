@@ -33,6 +33,14 @@ test "a trace with no events leaves the device free" with scenarios {
   })
 }
 
+test "a large device's figures have commas, and its short cluster counts" with scenarios {
+  with_tool(() => {
+    report = report_of("--workers 20 --slots 1000000 --cluster-size 256", "# nothing happened\n\n")
+    expect_figures(report, [("clusters", "3,907"), ("longest run", "1,000,000")])
+    expect report == whole_report("no_events.txt")
+  })
+}
+
 test "a trace in a file gives a report with no timings" with scenarios {
   trace = """
     0 out 1 a
@@ -57,6 +65,20 @@ test "a trace in a file gives a report with no timings" with scenarios {
     }
 
     expect result == CommandResult { stdout: whole_report("ordinary_pages.txt") }
+  })
+}
+
+test "a worker that finds no other free cluster recalls those of the rest" with scenarios {
+  with_tool(() => {
+    trace = "0 out 1 a\n1 out 2 a\n2 out 3 a\n2 out 3 b\n2 out 3 c\n2 out 3 d\n2 out 3 e\n"
+    report = report_of("--workers 3 --slots 12 --cluster-size 4 --stripes 2", trace)
+    expect_figures(report, [
+      ("recalls under pressure", "1"),
+      ("given back in recalls", "2"),
+      ("drawn partly used", "1"),
+    ])
+
+    expect report == whole_report("recall.txt")
   })
 }
 
