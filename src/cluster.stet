@@ -80,7 +80,7 @@ pub fn Cluster.allocate_all(edit self, caller: Caller) {
 }
 
 // Whether a free that was answered with `freeing` should have changed `before` into `after`.
-pub spec fn follows_free(
+pub spec fn cluster_follows_free(
   before: Cluster,
   after: Cluster,
   caller: Caller,
@@ -100,7 +100,7 @@ pub spec fn follows_free(
 
 pub fn Cluster.free(edit self, caller: Caller, slot: Slot) -> Freeing {
   require @has(slot)
-  claim follows_free(old self, self, caller, slot, result)
+  claim cluster_follows_free(old self, self, caller, slot, result)
 
   offset = slot - @first
   holder = @holders[offset] else return :not_allocated

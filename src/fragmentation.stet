@@ -8,7 +8,7 @@ pub data Fragmentation {
   full: Int = 0,
   cached: Int = 0,
   // The free slots of the pool's partly used clusters, which can't be had as a whole cluster.
-  stranded: Int = 0,
+  scattered: Int = 0,
   // Runs of adjacent unallocated slots, which may cross from one cluster to the next.
   runs: Int = 0,
   longest_run: Int = 0,
@@ -20,13 +20,13 @@ spec fn is_free_in_pool(cluster: ClusterView) -> Bool {
 
 pub fn measure(snapshot: Snapshot) -> Fragmentation {
   // After an audit, the wholly free clusters are just the pool's that nobody holds any of, and the
-  // stranded slots are all the free ones of its other clusters.
+  // scattered slots are all the free ones of its other clusters.
   claim if every cluster in snapshot.clusters { cluster.is_counted_rightly() } {
     result.wholly_free == snapshot.clusters.count(cluster => is_free_in_pool(cluster))
   }
 
   claim if every cluster in snapshot.clusters { cluster.is_counted_rightly() } {
-    result.stranded == snapshot.clusters.sum(cluster => {
+    result.scattered == snapshot.clusters.sum(cluster => {
       if cluster.place is :cached(_) or is_free_in_pool(cluster) {
         0
       } else {
@@ -43,7 +43,7 @@ pub fn measure(snapshot: Snapshot) -> Fragmentation {
       :pooled(:full) => measured.full += 1
       :pooled(:partly_used) => {
         measured.partly_used += 1
-        measured.stranded += cluster.unallocated()
+        measured.scattered += cluster.unallocated()
       }
     }
 

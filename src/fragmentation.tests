@@ -16,7 +16,7 @@ test "clusters are counted by their place, and runs cross between them" {
     partly_used: 2,
     full: 1,
     cached: 1,
-    stranded: 4,
+    scattered: 4,
     runs: 4,
     longest_run: 7,
   }

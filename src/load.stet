@@ -32,7 +32,7 @@ pub spec fn fits_share(swap: Swap, fill: Int, batch: Int) -> Bool {
   batch <= 1 or 100 * batch * swap.workers <= swap.layout.slots * fill
 }
 
-pub data Tally { allocated: Int = 0, device_full: Int = 0, freed: Int = 0, refused: Int = 0 }
+pub data Tally { allocated: Int = 0, device_full: Int = 0, freed: Int = 0, second_frees: Int = 0 }
 
 pub data Outcome { tally: Tally, traffic: Traffic, elapsed: Duration, snapshot: Snapshot }
 
@@ -101,7 +101,7 @@ fn Driver.page_in(edit self, limit: Size) -> Size {
   if @rng.below(second_free_one_in) == 0 {
     slot = batch[batch.size - 1]
     if @worker.free(@caller, slot) is :freed { fail Fault.freed_twice(slot) }
-    @tally.refused += 1
+    @tally.second_frees += 1
   }
 
   batch.size
@@ -158,7 +158,7 @@ fn total_tally(drivers: [Driver]) -> Tally {
     allocated: drivers.sum(driver => driver.tally.allocated),
     device_full: drivers.sum(driver => driver.tally.device_full),
     freed: drivers.sum(driver => driver.tally.freed),
-    refused: drivers.sum(driver => driver.tally.refused),
+    second_frees: drivers.sum(driver => driver.tally.second_frees),
   }
 }
 

@@ -19,7 +19,7 @@ test "the workers settle near the fill that was asked for" {
   swap = device(1000, cluster_size: 4, stripes: 2, workers: 2)
   outcome = run(swap, Load { operations: 4000, fill: 50, batch: 2, seed: 1 })
   expect 430 <= outcome.snapshot.totals().allocated <= 570
-  expect outcome.tally.device_full == 0 and outcome.tally.refused > 0
+  expect outcome.tally.device_full == 0 and outcome.tally.second_frees > 0
 }
 
 test "a fill of over 100% runs into the end of the device" {
@@ -36,10 +36,10 @@ const light_load = Load { operations: 400, fill: 3, batch: 2, seed: 1 }
 
 test "the frees and second frees that are counted were really made" {
   tally = run(one_cluster, light_load).tally
-  expect tally.refused > 0
+  expect tally.second_frees > 0
   expect Shards.free_cached.calls.count(call => call.result == some(:freed)) == tally.freed
   expect Shards.free_cached.calls.count(call => call.result == some(:not_allocated))
-    == tally.refused
+    == tally.second_frees
 }
 
 test "a run fails if the manager accepts a second free" {

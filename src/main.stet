@@ -155,7 +155,7 @@ fn run_load(swap: Swap, demand: Load) -> u8 {
   proved require fits_share(swap, demand.fill, demand.batch)
 
   outcome = load.run(swap, demand) catch fault { return report_fault(fault) }
-  write_report(report.text(swap, demand, outcome))
+  write_report(report.load_text(swap, demand, outcome))
 }
 
 // Reads standard input if there's no path.

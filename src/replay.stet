@@ -154,13 +154,14 @@ fn perform(edit worker: Worker, edit pages: Pages, event: Event) -> Answer {
     }
     :page_in(page) => {
       span = pages.remove(process, page) else return :not_out
-      free_all(edit worker, process, [span])
+      free_each_page(edit worker, process, [span])
     }
-    :exit => free_all(edit worker, process, pages.remove_all(process))
+    :exit => free_each_page(edit worker, process, pages.remove_all(process))
   }
 }
 
-fn free_all(edit worker: Worker, process: Caller, spans: [Span]) -> Answer {
+// Each page is freed in a step of its own, so a fault leaves the earlier ones freed.
+fn free_each_page(edit worker: Worker, process: Caller, spans: [Span]) -> Answer {
   for span in spans {
     // A huge page of one slot is freed like an ordinary one, which also takes it one shared lock.
     is_freed = if span.size == 1 {

@@ -104,7 +104,8 @@ fn Deed.action(self) -> Action {
   }
 }
 
-// The ticket's rules for pages, as a plain list with an entry for each slot that's out.
+// The rules of README.md's "Replaying a trace", as a plain list with an entry for each slot that's
+// out.
 type PlainPages { device: Model, out: List<(Process, Name, Slot)> = [] }
 
 fn PlainPages.accepts(edit self, process: Process, deed: Deed, answer: Answer) -> Bool {

@@ -6,7 +6,7 @@ import ./snapshot { Snapshot, Totals }
 import ./swap { Swap }
 import ./traffic { Locks, Traffic, long_wait }
 
-pub fn text(swap: Swap, load: Load, outcome: Outcome) -> Text {
+pub fn load_text(swap: Swap, load: Load, outcome: Outcome) -> Text {
   [
     device_section(swap),
     load_section(load, outcome.tally, outcome.elapsed),
@@ -29,11 +29,11 @@ pub fn replay_text(swap: Swap, outcome: replay.Outcome) -> Text {
 
 fn end_sections(swap: Swap, snapshot: Snapshot) -> Text {
   totals = snapshot.totals()
-  scatter = fragmentation.measure(snapshot)
+  measured = fragmentation.measure(snapshot)
   [
     slots_section(totals, swap.layout.slots),
-    fragmentation_section(scatter, totals),
-    losses_section(scatter, totals, swap.layout.slots),
+    fragmentation_section(measured, totals),
+    losses_section(measured, totals, swap.layout.slots),
   ].join("\n")
 }
 
@@ -53,7 +53,7 @@ fn load_section(load: Load, tally: Tally, elapsed: Duration) -> Text {
     + row("allocations", tally.allocated)
     + row("refused, as the device was full", tally.device_full)
     + row("frees", tally.freed)
-    + row("second frees, all refused", tally.refused)
+    + row("second frees, all refused", tally.second_frees)
     + line("milliseconds", ratio(F64(elapsed.micros()), 1000, places: 1))
     + line("million operations a second", ratio(F64(operations), elapsed.micros(), places: 1))
 }
@@ -107,22 +107,22 @@ fn slots_section(totals: Totals, slots: Int) -> Text {
     + share_row("free", totals.free, slots)
 }
 
-fn fragmentation_section(scatter: Fragmentation, totals: Totals) -> Text {
+fn fragmentation_section(measured: Fragmentation, totals: Totals) -> Text {
   "Fragmentation\n"
-    + row("wholly free clusters", scatter.wholly_free)
-    + row("partly used clusters", scatter.partly_used)
-    + row("full clusters", scatter.full)
-    + row("cached clusters", scatter.cached)
-    + row("runs of unallocated slots", scatter.runs)
-    + row("longest run", scatter.longest_run)
-    + line("free slots that are scattered", percent(scatter.stranded, totals.free))
+    + row("wholly free clusters", measured.wholly_free)
+    + row("partly used clusters", measured.partly_used)
+    + row("full clusters", measured.full)
+    + row("cached clusters", measured.cached)
+    + row("runs of unallocated slots", measured.runs)
+    + row("longest run", measured.longest_run)
+    + line("free slots that are scattered", percent(measured.scattered, totals.free))
 }
 
-fn losses_section(scatter: Fragmentation, totals: Totals, slots: Int) -> Text {
+fn losses_section(measured: Fragmentation, totals: Totals, slots: Int) -> Text {
   "Slots lost to partial clusters\n"
     + share_row("in caches", totals.cached, slots)
-    + share_row("in the pool", scatter.stranded, slots)
-    + share_row("in all", totals.cached + scatter.stranded, slots)
+    + share_row("in the pool", measured.scattered, slots)
+    + share_row("in all", totals.cached + measured.scattered, slots)
 }
 
 fn line(label: Str, value: Str, note: Str = "") -> Text {

@@ -5,7 +5,7 @@ test "each figure goes in its own row" {
   swap = device(20, cluster_size: 4, stripes: 2, workers: 3)
   load = Load { operations: 1500, fill: 200, batch: 13, seed: 1 }
   outcome = Outcome {
-    tally: Tally { allocated: 2000, device_full: 8, freed: 1992, refused: 11 },
+    tally: Tally { allocated: 2000, device_full: 8, freed: 1992, second_frees: 11 },
     traffic: Traffic {
       local_allocations: 1900,
       whole_draws: 60,
@@ -27,7 +27,7 @@ test "each figure goes in its own row" {
     },
   }
 
-  expect text(swap, load, outcome) == """
+  expect load_text(swap, load, outcome) == """
     Device
       slots                                       20
       clusters                                     5
@@ -116,8 +116,8 @@ test "a replay's counts go in their own rows, and only its ordinary pages can be
 }
 
 test "each kind of cluster is counted in its own row" {
-  scatter = Fragmentation { wholly_free: 1, partly_used: 2, full: 3, cached: 4 }
-  expect fragmentation_section(scatter, Totals {}).lines()[1..5] == [
+  measured = Fragmentation { wholly_free: 1, partly_used: 2, full: 3, cached: 4 }
+  expect fragmentation_section(measured, Totals {}).lines()[1..5] == [
     "  wholly free clusters                         1",
     "  partly used clusters                         2",
     "  full clusters                                3",

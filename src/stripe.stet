@@ -1,6 +1,6 @@
 // One stripe of the shared pool. It keeps its clusters while no cache has them, and knows which
 // cache has each of the others.
-import ./cluster { Caller, Cluster, Freeing, Usage, follows_free }
+import ./cluster { Caller, Cluster, Freeing, Usage, cluster_follows_free }
 import ./layout { Count, Reserve, Slot, Span, Zone }
 import ./snapshot { ClusterView, Place, usage_of }
 
@@ -237,7 +237,7 @@ pub fn Stripe.free(edit self, index: Size, caller: Caller, slot: Slot) -> Lookup
     :lent(worker) => result == :lent(worker)
     :pooled(was) => result is :answered(freeing)
       and @entries[index] is :pooled(now)
-      and follows_free(was, now, caller, slot, freeing)
+      and cluster_follows_free(was, now, caller, slot, freeing)
   }
 
   claim if result is not :answered(:freed) { identical(self, old self) }

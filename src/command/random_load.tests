@@ -9,7 +9,7 @@ test "the run is the one that the options ask for" with scenarios {
   seed = each(-7, 0, 1, 2, Int.max_value())
   swap = device(200, cluster_size: 8, stripes: 3, workers: 1)
   demand = Load { operations: 300, fill: 70, batch: 5, seed }
-  expected = report.text(swap, demand, load.run(swap, demand))
+  expected = report.load_text(swap, demand, load.run(swap, demand))
 
   with_tool(() => {
     options = "--slots 200 --cluster-size 8 --stripes 3 --workers 1"
