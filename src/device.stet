@@ -91,7 +91,7 @@ pub spec fn Device.holder_of(self, slot: Slot) -> Caller? {
   try cluster.holders.get(slot - cluster.first)
 }
 
-pub spec fn Device.zone_of(self, slot: Slot) -> Zone { @swap.layout.reserve().zone_of(slot) }
+pub spec fn Device.zone_of(self, slot: Slot) -> Zone { @swap.layout.reserved_slots().zone_of(slot) }
 
 // Whether a full-sized cluster starts at this slot, and nobody holds any of its slots.
 pub spec fn Device.is_unused_cluster(self, first: Slot) -> Bool {
@@ -103,7 +103,7 @@ pub spec fn Device.is_unused_cluster(self, first: Slot) -> Bool {
 
 pub spec fn Device.pools_wanted(self, stripe: Int, zone: Zone, want: Want) -> Bool {
   any entry in @entries_in(stripe) {
-    is_wanted(entry, want) and is_in(entry, @swap.layout.reserve(), zone)
+    is_wanted(entry, want) and is_in(entry, @swap.layout.reserved_slots(), zone)
   }
 }
 
@@ -113,7 +113,7 @@ spec fn Device.pools_slot(self, stripe: Int, zone: Zone) -> Bool {
 
 pub spec fn Device.pools_whole(self, stripe: Int, zone: Zone) -> Bool {
   any entry in @entries_in(stripe) {
-    is_whole(entry, @swap.layout.cluster_size) and is_in(entry, @swap.layout.reserve(), zone)
+    is_whole(entry, @swap.layout.cluster_size) and is_in(entry, @swap.layout.reserved_slots(), zone)
   }
 }
 
@@ -134,7 +134,7 @@ spec fn Device.has_every_shard(self) -> Bool {
 // Every stripe reserves the clusters that the layout does.
 spec fn Device.has_one_reserve(self) -> Bool {
   every shard in @shards {
-    if shard is :stripe(stripe) { stripe.reserve == @swap.layout.reserve() }
+    if shard is :stripe(stripe) { stripe.reserved_slots == @swap.layout.reserved_slots() }
   }
 }
 

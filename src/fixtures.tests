@@ -13,7 +13,7 @@ pub fn device(
   workers: Count,
   reserved: Size = 0,
 ) -> Swap {
-  Swap { layout: Layout { slots, cluster_size, stripes, reserved }, workers }
+  Swap { layout: Layout { slots, cluster_size, stripes, reserved_clusters: reserved }, workers }
 }
 
 // These ranges are small, so that generated steps often meet, and often fill the device.

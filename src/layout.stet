@@ -7,9 +7,9 @@ pub type Count = Int where 1 <= it <= 1 << 32
 
 // The pool is split into stripes, each with a lock of its own, and the clusters are dealt to them
 // in turn. The last cluster is short if `cluster_size` doesn't divide `slots`. The highest
-// `reserved` full-sized clusters are set aside for huge pages.
-pub data Layout { slots: Count, cluster_size: Count, stripes: Count, reserved: Size = 0 }
-  where reserved <= slots / cluster_size
+// `reserved_clusters` of the full-sized ones are set aside for huge pages.
+pub data Layout { slots: Count, cluster_size: Count, stripes: Count, reserved_clusters: Size = 0 }
+  where reserved_clusters <= slots / cluster_size
 
 // Where the pool keeps a cluster: its stripe, and its position among that stripe's clusters.
 pub data Home { stripe: Size, index: Size }
@@ -29,25 +29,31 @@ pub fn Layout.home_of(self, slot: Slot) -> Home {
 pub type Zone = general | reserved
 
 // The slots of the reserved clusters, from `start` up to but not including `end`.
-pub data Reserve { start: Slot = 0, end: Slot = 0 }
+pub data ReservedSlots { start: Slot = 0, end: Slot = 0 }
 
-pub fn Reserve.zone_of(self, slot: Slot) -> Zone {
+pub fn ReservedSlots.zone_of(self, slot: Slot) -> Zone {
   if @start <= slot < @end { :reserved } else { :general }
 }
 
-pub fn Layout.has_reserve(self) -> Bool { @reserved > 0 }
+pub fn Layout.has_reserve(self) -> Bool { @reserved_clusters > 0 }
 
-pub fn Layout.reserve(self) -> Reserve {
-  // A cluster is reserved exactly if it's full-sized, and fewer than `reserved` such come after it.
+pub fn Layout.reserved_slots(self) -> ReservedSlots {
+  // A cluster is reserved exactly if it's full-sized, and fewer than `reserved_clusters` such come
+  // after it.
   claim every number in 0..@cluster_count() {
     (result.zone_of(number * @cluster_size) is :reserved)
-      == ((number + 1) * @cluster_size <= @slots < (number + 1 + @reserved) * @cluster_size)
+      == ((number + 1) * @cluster_size
+        <= @slots
+        < (number + 1 + @reserved_clusters) * @cluster_size)
   }
 
   claim result.start % @cluster_size == 0 and result.end % @cluster_size == 0
 
   full_sized = @slots / @cluster_size
-  Reserve { start: (full_sized - @reserved) * @cluster_size, end: full_sized * @cluster_size }
+  ReservedSlots {
+    start: (full_sized - @reserved_clusters) * @cluster_size,
+    end: full_sized * @cluster_size,
+  }
 }
 
 // The slots of one cluster.

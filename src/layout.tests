@@ -21,17 +21,17 @@ test "every slot is in exactly one cluster, which is at the slot's home" {
 }
 
 // Returns the first slot of each reserved cluster, where clusters have 4 slots.
-fn reserved_clusters(slots: Count, reserved: Size) -> List<Slot> {
-  layout = Layout { slots, cluster_size: 4, stripes: 1, reserved }
+fn reserved_firsts(slots: Count, reserved: Size) -> List<Slot> {
+  layout = Layout { slots, cluster_size: 4, stripes: 1, reserved_clusters: reserved }
   firsts = layout.spans_in(0).map(span => span.first)
-  firsts.filter(first => layout.reserve().zone_of(first) is :reserved)
+  firsts.filter(first => layout.reserved_slots().zone_of(first) is :reserved)
 }
 
 test "the highest full-sized clusters are reserved, and never the short one" {
   slots = each(12, 13, 15)
-  expect reserved_clusters(slots, 0) == []
-  expect reserved_clusters(slots, 1) == [8]
-  expect reserved_clusters(slots, 2) == [4, 8]
-  expect reserved_clusters(slots, 3) == [0, 4, 8]
-  expect reserved_clusters(3, 0) == []
+  expect reserved_firsts(slots, 0) == []
+  expect reserved_firsts(slots, 1) == [8]
+  expect reserved_firsts(slots, 2) == [4, 8]
+  expect reserved_firsts(slots, 3) == [0, 4, 8]
+  expect reserved_firsts(3, 0) == []
 }

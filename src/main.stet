@@ -75,10 +75,16 @@ fn stripe_count(asked: ShardCount?, workers: ShardCount) -> ShardCount {
 
 fn Options.swap(self) -> Swap {
   claim never panics
-  claim result.layout.reserved == (@reserve else 0)
+  claim result.layout.reserved_clusters == (@reserve else 0)
 
   stripes = stripe_count(@stripes, @workers)
-  layout = Layout { slots: @slots, cluster_size: @cluster_size, stripes, reserved: @reserve else 0 }
+  layout = Layout {
+    slots: @slots,
+    cluster_size: @cluster_size,
+    stripes,
+    reserved_clusters: @reserve else 0,
+  }
+
   Swap { layout, workers: @workers }
 }
 

@@ -54,7 +54,7 @@ pub fn perform(swap: Swap, number: Size, request: Request) -> Answer {
 pub data Model {
   holders: List<Caller?>,
   cluster_size: Count,
-  reserved: Size,
+  reserved_clusters: Size,
   huge: List<Slot> = [],  // the first slot of each huge page that still has all of its slots
 }
 
@@ -62,7 +62,7 @@ pub fn Model.new(layout: Layout) -> Model {
   Model {
     holders: List<Caller?>.filled(layout.slots, none),
     cluster_size: layout.cluster_size,
-    reserved: layout.reserved,
+    reserved_clusters: layout.reserved_clusters,
   }
 }
 
@@ -71,7 +71,7 @@ fn Model.slots(self) -> List<Slot> { List.filled_by(@holders.size, slot => slot)
 // Whether this slot is in one of the highest-numbered full-sized clusters.
 fn Model.is_reserved(self, slot: Slot) -> Bool {
   full_sized = @slots().chunks(@cluster_size).filter(cluster => cluster.size == @cluster_size)
-  full_sized.last_items(@reserved).any(cluster => cluster.has(slot))
+  full_sized.last_items(@reserved_clusters).any(cluster => cluster.has(slot))
 }
 
 fn Model.has_unreserved_slot(self) -> Bool {

@@ -48,7 +48,7 @@ fn Tally.count(edit self, answer: Answer, layout: Layout) {
   match answer {
     :slot(slot) => {
       @ordinary_out += 1
-      if layout.reserve().zone_of(slot) is :reserved { @ordinary_in_reserve += 1 }
+      if layout.reserved_slots().zone_of(slot) is :reserved { @ordinary_in_reserve += 1 }
     }
     :cluster(_) => @huge_out += 1
     :freed(count) => @slots_freed += count

@@ -38,12 +38,13 @@ fn end_sections(swap: Swap, snapshot: Snapshot) -> Text {
 }
 
 fn device_section(swap: Swap) -> Text {
+  reserve = row("reserved clusters", swap.layout.reserved_clusters)
   "Device\n"
     + row("slots", swap.layout.slots)
     + row("clusters", swap.layout.cluster_count())
     + row("stripes", swap.layout.stripes)
     + row("workers", swap.workers)
-    + if swap.layout.has_reserve() { row("reserved clusters", swap.layout.reserved) } else { "" }
+    + if swap.layout.has_reserve() { reserve } else { "" }
 }
 
 fn load_section(load: Load, tally: Tally, elapsed: Duration) -> Text {

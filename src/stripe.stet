@@ -1,7 +1,7 @@
 // One stripe of the shared pool. It keeps its clusters while no cache has them, and knows which
 // cache has each of the others.
 import ./cluster { Caller, Cluster, Freeing, Usage, cluster_follows_free }
-import ./layout { Count, Reserve, Slot, Span, Zone }
+import ./layout { Count, ReservedSlots, Slot, Span, Zone }
 import ./snapshot { ClusterView, Place, usage_of }
 
 pub type Entry = pooled(Cluster) | lent(worker: Size)
@@ -24,15 +24,15 @@ type Listings { general: Listing = Listing {}, reserved: Listing = Listing {} }
 
 pub type Stripe {
   pub readonly entries: List<Entry>,
-  pub readonly reserve: Reserve,
+  pub readonly reserved_slots: ReservedSlots,
   listings: Listings,
   lent: Size = 0,                // the clusters that are in caches now
   pub readonly stamp: Size = 0,  // the frees that have changed a cluster's usage
 }
-  claim @listings.general.is_right_for(@entries, @reserve, :general)
-  claim @listings.reserved.is_right_for(@entries, @reserve, :reserved)
+  claim @listings.general.is_right_for(@entries, @reserved_slots, :general)
+  claim @listings.reserved.is_right_for(@entries, @reserved_slots, :reserved)
   claim @lent == @entries.count(entry => entry is :lent(_))
-  claim every method { @reserve == old @reserve }
+  claim every method { @reserved_slots == old @reserved_slots }
 
   // A stripe that's full twice, with the same stamp, was full all the time in between.
   claim every method {
@@ -42,17 +42,22 @@ pub type Stripe {
 
 // A cluster is counted as wholly free exactly when it's in the pool and nobody holds any of it, and
 // then just in its own zone.
-spec fn Listing.is_right_for(self, entries: [Entry], reserve: Reserve, zone: Zone) -> Bool {
+spec fn Listing.is_right_for(
+  self,
+  entries: [Entry],
+  reserved_slots: ReservedSlots,
+  zone: Zone,
+) -> Bool {
   every index, entry in entries {
-    @wholly_free.has(index) == (is_wholly_free(entry) and is_in(entry, reserve, zone))
-      and @partly_used.has(index) == (is_partly_used(entry) and is_in(entry, reserve, zone))
+    @wholly_free.has(index) == (is_wholly_free(entry) and is_in(entry, reserved_slots, zone))
+      and @partly_used.has(index) == (is_partly_used(entry) and is_in(entry, reserved_slots, zone))
   }
     and every index in @wholly_free { 0 <= index < entries.size }
     and every index in @partly_used { 0 <= index < entries.size }
 }
 
-pub spec fn is_in(entry: Entry, reserve: Reserve, zone: Zone) -> Bool {
-  entry is :pooled(cluster) and reserve.zone_of(cluster.first) == zone
+pub spec fn is_in(entry: Entry, reserved_slots: ReservedSlots, zone: Zone) -> Bool {
+  entry is :pooled(cluster) and reserved_slots.zone_of(cluster.first) == zone
 }
 
 spec fn is_wholly_free(entry: Entry) -> Bool {
@@ -92,8 +97,8 @@ spec fn same_except(before: [Entry], after: [Entry], index: Int) -> Bool {
     and every i in 0..after.size { i == index or identical(after[i], before[i]) }
 }
 
-pub fn Stripe.new(spans: [Span], reserve: Reserve) -> Stripe {
-  claim result.entries.size == spans.size and result.reserve == reserve
+pub fn Stripe.new(spans: [Span], reserved_slots: ReservedSlots) -> Stripe {
+  claim result.entries.size == spans.size and result.reserved_slots == reserved_slots
   claim every entry in result.entries { is_wholly_free(entry) }
   claim every index, span in spans {
     result.entries[index] is :pooled(cluster)
@@ -107,15 +112,15 @@ pub fn Stripe.new(spans: [Span], reserve: Reserve) -> Stripe {
     invariant every zone: Zone {
       listings.of(zone).partly_used.is_empty() and every i: Int {
         listings.of(zone).wholly_free.has(i)
-          == (index <= i < spans.size and reserve.zone_of(spans[i].first) == zone)
+          == (index <= i < spans.size and reserved_slots.zone_of(spans[i].first) == zone)
       }
     }
 
-    listings.of(reserve.zone_of(span.first)).wholly_free.add(index)
+    listings.of(reserved_slots.zone_of(span.first)).wholly_free.add(index)
   }
 
   entries = spans.map(span => Entry.pooled(Cluster.new(span)))
-  Stripe { entries, reserve, listings }
+  Stripe { entries, reserved_slots, listings }
 }
 
 // If the stripe is full, returns a number that will be larger once it has stopped being so.
@@ -127,7 +132,9 @@ pub fn Stripe.full_stamp(self) -> Size? {
 }
 
 pub fn Stripe.can_lend(self, zone: Zone, want: Want) -> Bool {
-  claim result == any entry in @entries { is_wanted(entry, want) and is_in(entry, @reserve, zone) }
+  claim result == any entry in @entries {
+    is_wanted(entry, want) and is_in(entry, @reserved_slots, zone)
+  }
 
   match want {
     :wholly_free => not @listings.of(zone).wholly_free.is_empty()
@@ -137,8 +144,10 @@ pub fn Stripe.can_lend(self, zone: Zone, want: Want) -> Bool {
 
 // Gives up a cluster of this kind to a worker's cache.
 pub fn Stripe.lend(edit self, zone: Zone, want: Want, worker: Size) -> Cluster? {
-  claim (result is not none)
-    == any entry in old @entries { is_wanted(entry, want) and is_in(entry, @reserve, zone) }
+  claim (result is not none) == any entry in old @entries {
+    is_wanted(entry, want) and is_in(entry, @reserved_slots, zone)
+  }
+
   claim if result is none { identical(self, old self) }
 
   // The stripe keeps no copy of the cluster, and notes who has it.
@@ -151,7 +160,7 @@ pub fn Stripe.lend(edit self, zone: Zone, want: Want, worker: Size) -> Cluster? 
   }
 
   claim if result is some(cluster) {
-    is_wanted(:pooled(cluster), want) and @reserve.zone_of(cluster.first) == zone
+    is_wanted(:pooled(cluster), want) and @reserved_slots.zone_of(cluster.first) == zone
   }
 
   edit listing = @listings.of(zone)
@@ -181,7 +190,7 @@ pub fn Stripe.take_back(edit self, index: Size, take cluster: Cluster) {
   claim identical(@entries[index], :pooled(old cluster))
   claim same_except(old @entries, @entries, index)
 
-  @listings.of(@reserve.zone_of(cluster.first)).relist(index, cluster.usage())
+  @listings.of(@reserved_slots.zone_of(cluster.first)).relist(index, cluster.usage())
   @lent -= 1
   @entries[index] = :pooled(cluster)
 }
@@ -189,9 +198,11 @@ pub fn Stripe.take_back(edit self, index: Size, take cluster: Cluster) {
 // Allocates all of the zone's wholly free cluster of this size that would be lent first. It stays
 // here.
 pub fn Stripe.allocate_huge(edit self, zone: Zone, size: Count, caller: Caller) -> Span? {
-  claim (result is not none)
-    == any entry in old @entries { is_whole(entry, size) and is_in(entry, @reserve, zone) }
-  claim if result is some(span) { @reserve.zone_of(span.first) == zone }
+  claim (result is not none) == any entry in old @entries {
+    is_whole(entry, size) and is_in(entry, @reserved_slots, zone)
+  }
+
+  claim if result is some(span) { @reserved_slots.zone_of(span.first) == zone }
   claim if result is none { identical(self, old self) }
   claim if result is some(span) {
     span.size == size and any i in 0..@entries.size {
@@ -218,8 +229,10 @@ fn Stripe.find_huge(self, zone: Zone, size: Count) -> Size? {
   claim match result {
     some(index) => index < @entries.size
       and is_whole(@entries[index], size)
-      and is_in(@entries[index], @reserve, zone)
-    none => every entry in @entries { not (is_whole(entry, size) and is_in(entry, @reserve, zone)) }
+      and is_in(@entries[index], @reserved_slots, zone)
+    none => every entry in @entries {
+      not (is_whole(entry, size) and is_in(entry, @reserved_slots, zone))
+    }
   }
 
   wholly_free = @listings.of(zone).wholly_free
@@ -250,7 +263,7 @@ pub fn Stripe.free(edit self, index: Size, caller: Caller, slot: Slot) -> Lookup
       freeing = cluster.free(caller, slot)
       after = cluster.usage()
       if after != before {
-        @listings.of(@reserve.zone_of(cluster.first)).relist(index, after)
+        @listings.of(@reserved_slots.zone_of(cluster.first)).relist(index, after)
         @stamp += 1  // Doing this for every free would slow the default load by a quarter.
       }
 
@@ -276,7 +289,7 @@ pub fn Stripe.free_huge(edit self, index: Size, caller: Caller) -> Bool {
   :pooled(cluster) = edit @entries[index] else return false
   if not cluster.free_all(caller) { return false }
 
-  @listings.of(@reserve.zone_of(cluster.first)).relist(index, :wholly_free)
+  @listings.of(@reserved_slots.zone_of(cluster.first)).relist(index, :wholly_free)
   @stamp += 1
   true
 }
@@ -297,7 +310,7 @@ pub fn Stripe.views(self) -> List<ClusterView> {
   var views = List<ClusterView>()
   for index, entry in @entries {
     :pooled(cluster) = entry else continue
-    listing = @listings.of(@reserve.zone_of(cluster.first))
+    listing = @listings.of(@reserved_slots.zone_of(cluster.first))
     usage: Usage = if listing.wholly_free.has(index) {
       :wholly_free
     } else if listing.partly_used.has(index) {

@@ -1,7 +1,7 @@
 import ./fixtures { ann }
 
 fn stripe_of_two() -> Stripe {
-  Stripe.new([Span { first: 0, size: 2 }, Span { first: 4, size: 2 }], Reserve {})
+  Stripe.new([Span { first: 0, size: 2 }, Span { first: 4, size: 2 }], ReservedSlots {})
 }
 
 test "each wholly free cluster is lent once, lowest first" {
@@ -48,7 +48,7 @@ test "a cluster that comes back partly used is lent again with its holders" {
 }
 
 test "a stripe is full only with nothing lent or free, and a free changes its stamp" {
-  var stripe = Stripe.new([Span { first: 0, size: 1 }], Reserve {})
+  var stripe = Stripe.new([Span { first: 0, size: 1 }], ReservedSlots {})
   for stamp in 0..2 {
     expect stripe.full_stamp() is none
     var cluster = stripe.lend(:general, :wholly_free, 0) else panic("the cluster is free")
@@ -77,7 +77,7 @@ test "a huge page takes the cluster that would be lent next, which stays in the 
 test "a huge page passes over a short cluster, which keeps its turn" {
   var stripe = Stripe.new(
     [Span { first: 8, size: 1 }, Span { first: 0, size: 2 }, Span { first: 4, size: 2 }],
-    Reserve {},
+    ReservedSlots {},
   )
 
   expect stripe.allocate_huge(:general, 2, ann) == Span { first: 0, size: 2 }
@@ -88,7 +88,7 @@ test "a huge page passes over a short cluster, which keeps its turn" {
 // Of four clusters with two slots each, the middle two are reserved.
 fn stripe_with_reserve() -> Stripe {
   spans = List.filled_by(4, number => Span { first: 2 * number, size: 2 })
-  Stripe.new(spans, Reserve { start: 2, end: 6 })
+  Stripe.new(spans, ReservedSlots { start: 2, end: 6 })
 }
 
 test "each zone lends only its own clusters, lowest first" {

@@ -20,7 +20,7 @@ pub data Swap { layout: Layout, workers: Count } where layout.stripes + workers 
 pub fn Swap.new_shards(self) -> List<Shard> {
   var shards = List<Shard>()
   for stripe in 0..@layout.stripes {
-    shards.push(:stripe(Stripe.new(@layout.spans_in(stripe), @layout.reserve())))
+    shards.push(:stripe(Stripe.new(@layout.spans_in(stripe), @layout.reserved_slots())))
   }
 
   for _ in 0..@workers { shards.push(:cache(none)) }

@@ -92,7 +92,11 @@ fn are_draws_private() -> Bool {
 
 // A huge page that its worker's stripe can serve needs no other lock, to go out or to come back in.
 fn are_huge_pages_private(reserved: Size) -> Bool {
-  swap = Swap { layout: Layout { slots: 100, cluster_size: 1, stripes: 2, reserved }, workers: 2 }
+  swap = Swap {
+    layout: Layout { slots: 100, cluster_size: 1, stripes: 2, reserved_clusters: reserved },
+    workers: 2,
+  }
+
   with Shards = swap.new_shards() {
     runs_beside([1, 2, 3], () => {
       var worker = swap.worker(0)
