@@ -131,7 +131,7 @@ for as long as it's out. In every other figure, reserved clusters count like any
 The pool is split into *stripes*, and each stripe and each cache has its own lock
 (src/shards.stet). A cluster records who holds each of its slots (src/cluster.stet). It's either in
 its home stripe (src/stripe.stet) or in one cache, and moves in one step under both locks
-(src/swap.stet). A free looks in the worker's own cache, then asks the stripe, and follows the
+(src/swap/moves.stet). A free looks in the worker's own cache, then asks the stripe, and follows the
 cluster to another cache if it's lent. To find that the device is full, a worker reads every stripe
 twice, one at a time. A huge page tries one stripe at a time, and takes every lock only if none of
 them has a cluster for it, which has to be a reserved one if there's a reserve. src/load.stet is the
@@ -144,7 +144,7 @@ keeps the pages that are out.
 thread does without letting go of its locks: allocating from a cache, drawing a cluster, giving one
 back, freeing a slot or allocating a huge page in a cache or a stripe, or freeing a huge page. The
 compiler checks that nothing else changes the device. Each step is proved from any state that the
-others can leave, so these hold in any order (src/steps.stet and src/device.stet):
+others can leave, so these hold in any order (src/swap/steps.stet and src/device.stet):
 - Each of the device's slots is in exactly one cluster, which is in one stripe or one cache. The
   clusters add up to the device's size. On a new device, nobody holds any slot.
 - A single slot that's handed out had no holder and becomes the caller's. No other changes hands.

@@ -1,5 +1,5 @@
 // The whole device as one value, and what it means for it to be sound. Only proofs use this. They
-// can't see into a locked provider, so src/steps.stet runs the manager's code on a Device instead.
+// can't see into a locked provider, so src/swap/steps.stet runs the manager's code on a Device.
 part counting
 
 import ./cluster { Caller, Cluster, Freeing }

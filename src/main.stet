@@ -8,7 +8,7 @@ import ./shards { Shards }
 import ./snapshot { Fault }
 import ./swap { Swap, Worker, most_shards }
 
-// The shards only change by the steps that src/steps.stet proves. The rest of these only read.
+// The shards only change by the steps that src/swap/steps.stet proves. The rest of these only read.
 claim never uses Shards except [
   Shards.allocate_cached,
   Worker.draw,

@@ -125,7 +125,8 @@ fn start_tour() -> Worker {
   two_slots.worker(0)
 }
 
-// Takes a lock at every place where src/swap.stet times one. A new place has to be added here.
+// Takes a lock at every place where the code in src/swap/ times one. A new place has to be added
+// here.
 fn tour(edit worker: Worker) {
   _ = worker.free(ann, 0)  // This follows the cluster to the other cache.
   _ = worker.allocate(ann)  // This draws slot 1's cluster.

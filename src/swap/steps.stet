@@ -4,8 +4,8 @@
 // - That each step really holds the locks of all the shards that it uses is only tested.
 part of swap
 
-import ./device { Device, whole_entry_is_unused }
-import ./stripe { is_held_by, is_whole }
+import ../device { Device, whole_entry_is_unused }
+import ../stripe { is_held_by, is_whole }
 
 // Whether every slot but `changed` has the holder that it had.
 spec fn keeps_holders(before: Device, after: Device, changed: Slot?) -> Bool {
