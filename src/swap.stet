@@ -40,6 +40,17 @@ fn Swap.cache_key(self, worker: Size) -> Int {
 }
 
 // A thread's way in to the manager. Only one thread at a time may allocate under each number.
+//
+// A worker counts each lock in its `traffic`, by calling `ask_for_lock` just before it and
+// `got_lock` once it's held. That's `own_locks` for its own cache's alone, and else `shared_locks`.
+// A new lock needs one of these three shapes, and a place in test/locks.stet's `tour`.
+// - Always in a block, as in `free_huge`. This is the usual shape, and the only one for a step of
+//   several calls or locks. `got_lock` comes first in the `atomic` block, so that the wait leaves
+//   out the work.
+// - With no block, as in `can_draw`, for one short call that only reads. Such calls share a lock,
+//   and a block would make them take turns. `got_lock` follows the call.
+// - In a block only when it's timed, as in `allocate_own`, for one call that edits and that most
+//   operations make. A block doubles the cost of such a call, so an untimed one goes without.
 pub type Worker { swap: Swap, number: Size, cache: Int, pub readonly traffic: Traffic = Traffic {} }
   claim @number < @swap.workers and @cache == @swap.layout.stripes + @number
 

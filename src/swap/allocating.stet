@@ -2,7 +2,7 @@
 part of swap
 
 // Returns none only if, at some moment during the call, every slot was allocated.
-// This and `free` are inline because calling them slows the random load by several percent.
+// This is inline because calling it slows the random load by several percent.
 pub inline fn Worker.allocate(edit self, caller: Caller) -> Slot? {
   // The answer is that of the one step which allocated a slot, if any did.
   claim before Shards.allocate_cached(_, whom) { whom == caller }
@@ -30,8 +30,7 @@ pub inline fn Worker.allocate(edit self, caller: Caller) -> Slot? {
   slot
 }
 
-// The block is only there to time the lock, as are those in `free_own` and `free_pooled`. It would
-// double the cost of every other call.
+// Every allocation comes here, so this only has a block when its lock is timed (see `Worker`).
 fn Worker.allocate_own(edit self, caller: Caller) -> Slot? {
   asked = @traffic.own_locks.ask_for_lock()
   if asked is none { return Shards.allocate_cached(@cache, caller) }

@@ -2,6 +2,7 @@
 part of swap
 
 // Frees one of the caller's slots. Any worker can, whichever one allocated it.
+// This is inline because calling it slows the random load by several percent.
 pub inline fn Worker.free(edit self, caller: Caller, slot: Int) -> Freeing {
   // The answer is that of the one step which found the slot's cluster.
   claim before Shards.free_cached(_, whom, which) { whom == caller and which == slot }
@@ -29,6 +30,7 @@ pub inline fn Worker.free(edit self, caller: Caller, slot: Int) -> Freeing {
   }
 }
 
+// Every free comes here, so this only has a block when its lock is timed (see `Worker`).
 fn Worker.free_own(edit self, caller: Caller, slot: Slot) -> Freeing? {
   asked = @traffic.own_locks.ask_for_lock()
   if asked is none { return Shards.free_cached(@cache, caller, slot) }
@@ -39,6 +41,7 @@ fn Worker.free_own(edit self, caller: Caller, slot: Slot) -> Freeing? {
   }
 }
 
+// Many frees come here, so this only has a block when its lock is timed (see `Worker`).
 fn Worker.free_pooled(edit self, caller: Caller, slot: Slot) -> Lookup {
   home = @swap.layout.home_of(slot)
   asked = @traffic.shared_locks.ask_for_lock()
