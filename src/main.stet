@@ -2,11 +2,12 @@ import cli
 import io
 import ./layout { Count, Layout }
 import ./load { Load, Positive, fits_share }
-import ./replay { BadLine, LostAnswers }
+import ./replay { LostAnswers }
 import ./report
 import ./shards { Shards }
 import ./snapshot { Fault }
 import ./swap { Swap, Worker, most_shards }
+import ./trace { BadLine }
 
 // The shards only change by the steps that src/swap/steps.stet proves. The rest of these only read.
 claim never uses Shards except [

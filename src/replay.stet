@@ -6,7 +6,7 @@ import ./pages { Pages }
 import ./shards { Shards }
 import ./snapshot { Fault, Snapshot }
 import ./swap { Swap, Worker }
-import ./trace { Event, Problem }
+import ./trace { Event, Lines }
 import ./traffic { Traffic }
 
 pub type Answer =
@@ -60,49 +60,43 @@ fn Tally.count(edit self, answer: Answer, layout: Layout) {
 
 pub data Outcome { tally: Tally, traffic: Traffic, snapshot: Snapshot }
 
-// Lines are numbered from 1.
-pub data BadLine { number: Int, problem: Problem }
-
-pub data LostAnswers { cause: io.Error }
-
 // Runs the trace on a new device, and fails if the manager is seen to break a rule.
 pub fn run(swap: Swap, take input: io.Reader, prints_answers: Bool) -> Outcome {
   claim if succeeds { result.snapshot.find_fault(swap.layout.slots) is none }
   claim if not prints_answers { io.write_stdout never called }
 
+  // However the replay stops, it writes the answers that it has gathered.
+  claim after Answers.add returned _ { Answers.write called }
+
   with Shards = swap.new_shards() {
-    var replay = Replay(swap), number = 0, answers = ""
-    while input.read_until('\n') is some(bytes) {
-      invariant prints_answers or answers.is_empty()
-
-      number += 1
-      line = trace.line_in(bytes, is_first: number == 1)
-      parsed = trace.parse(line, swap.workers) catch problem {
-        write_answers(edit answers)
-        fail BadLine { number, problem }
+    var replay = Replay(swap), lines = Lines(input)
+    var answers = Answers { are_wanted: prints_answers }
+    while not lines.has_ended {
+      replay.play_until_wait(edit lines, edit answers) catch stop {
+        answers.write()
+        fail stop
       }
 
-      if parsed is some(event) {
-        answer = replay.apply(event) catch fault {
-          write_answers(edit answers)
-          fail fault
-        }
-
-        if prints_answers { answers.add("{number}: {answer}\n") }
-      }
-
-      // Answers are only gathered until the next read, which may wait, fail or find the end.
-      if not input.buffered().has('\n') { write_answers(edit answers) }
+      answers.write()
     }
 
     replay.finish()
   }
 }
 
-fn write_answers(edit answers: Text) {
-  if answers.is_empty() { return }
-  io.write_stdout(answers) catch cause { fail LostAnswers { cause } }
-  answers.clear()
+pub data LostAnswers { cause: io.Error }
+
+// The answers that haven't been written yet. Writing each by itself would be slow.
+type Answers { are_wanted: Bool, unwritten: Text = "" }
+
+fn Answers.add(edit self, line_number: Int, answer: Answer) {
+  if @are_wanted { @unwritten.add("{line_number}: {answer}\n") }
+}
+
+fn Answers.write(edit self) {
+  if not @are_wanted or @unwritten.is_empty() { return }
+  io.write_stdout(@unwritten) catch cause { fail LostAnswers { cause } }
+  @unwritten.clear()
 }
 
 type Replay { swap: Swap, workers: List<Worker>, pages: Pages, tally: Tally = Tally {} }
@@ -112,6 +106,14 @@ fn Replay.new(swap: Swap) -> Replay {
     swap,
     workers: List.filled_by(swap.workers, number => swap.worker(number)),
     pages: Pages(),
+  }
+}
+
+// Runs the next line, and as many more as can be read without waiting.
+fn Replay.play_until_wait(edit self, edit lines: Lines, edit answers: Answers) {
+  while lines.next() is some(line) {
+    if line.event(@swap.workers) is some(event) { answers.add(line.number, @apply(event)) }
+    if not lines.is_next_ready() { return }
   }
 }
 

@@ -1,4 +1,5 @@
 // The lines of a paging trace.
+import io
 import ./cluster { Caller }
 import ./layout { Count }
 
@@ -20,12 +21,41 @@ pub Problem is Shown {
   }
 }
 
+pub data BadLine { number: Int, problem: Problem }
+
+// Reads a trace's lines, and numbers them from 1.
+pub type Lines { input: io.Reader, count: Int = 0, pub readonly has_ended: Bool = false }
+
+pub type Line { pub readonly number: Int, bytes: List<u8> }
+
+pub fn Lines.new(take input: io.Reader) -> Lines { Lines { input } }
+
+pub fn Lines.next(edit self) -> Line? {
+  bytes = @input.read_until('\n') else {
+    @has_ended = true
+    return none
+  }
+
+  @count += 1
+  Line { number: @count, bytes }
+}
+
+// Whether all of the next line has arrived. If it hasn't, `next` may wait, fail or find the end.
+pub fn Lines.is_next_ready(self) -> Bool { @input.buffered().has('\n') }
+
+// Returns none for a blank line or a comment.
+pub fn Line.event(self, workers: Count) -> Event? {
+  parse(line_in(@bytes, is_first: @number == 1), workers) catch problem {
+    fail BadLine { number: @number, problem }
+  }
+}
+
 const blanks = ascii_set(" \t")
 
 // Takes what comes before an LF or the trace's end, and drops the one CR that may end it, and the
 // first line's byte-order mark. `io.Reader.read_line` won't do: it leaves a CR on the last line,
 // which then looks just like a line that ended in CR CR LF.
-pub fn line_in(bytes: [u8], is_first: Bool) -> [u8] {
+fn line_in(bytes: [u8], is_first: Bool) -> [u8] {
   line = bytes.strip_suffix("\r") else bytes
   if is_first { line.strip_prefix("\u{feff}") else line } else { line }
 }
