@@ -4,9 +4,8 @@ import random
 import ./cluster { Caller }
 import ./layout { Slot }
 import ./shards { Shards }
-import ./snapshot { Fault, Snapshot }
-import ./swap { Swap, Worker }
-import ./traffic { Traffic }
+import ./snapshot { Fault }
+import ./swap { Ending, Swap, Worker }
 
 // After one batch in this many, a worker frees the batch's last slot a second time.
 const second_free_one_in = 16
@@ -34,7 +33,7 @@ pub spec fn fits_share(swap: Swap, fill: Int, batch: Int) -> Bool {
 
 pub data Tally { allocated: Int = 0, device_full: Int = 0, freed: Int = 0, second_frees: Int = 0 }
 
-pub data Outcome { tally: Tally, traffic: Traffic, elapsed: Duration, snapshot: Snapshot }
+pub data Outcome { tally: Tally, elapsed: Duration, ending: Ending }
 
 // One thread's part of the load. Each thread is a caller of its own.
 type Driver {
@@ -125,7 +124,7 @@ pub fn run(swap: Swap, load: Load) -> Outcome {
     count <= load.batch and fits_share(swap, load.fill, count)
   }
 
-  claim if succeeds { result.snapshot.find_fault(swap.layout.slots) is none }
+  claim if succeeds { result.ending.snapshot.find_fault(swap.layout.slots) is none }
 
   with Shards = swap.new_shards(), Finished = Roll {} {
     start = Clock.monotonic()
@@ -137,20 +136,17 @@ pub fn run(swap: Swap, load: Load) -> Outcome {
 
     elapsed = Clock.monotonic() - start
     drivers = Finished.take_all()
-    snapshot = swap.snapshot()
-    audit(snapshot, swap.layout.slots, drivers)
-    Outcome { tally: total_tally(drivers), traffic: total_traffic(drivers), elapsed, snapshot }
+    ending = swap.finish(drivers.map(driver => driver.worker), holds => list_held(drivers, holds))
+    Outcome { tally: total_tally(drivers), elapsed, ending }
   }
 }
 
-fn audit(snapshot: Snapshot, slots: Size, drivers: [Driver]) {
-  snapshot.audit(slots, holds => {
-    for driver in drivers {
-      for batch in driver.batches {
-        for slot in batch { holds(driver.caller, slot) }
-      }
+fn list_held(drivers: [Driver], holds: fn(Caller, Slot) fails Fault) {
+  for driver in drivers {
+    for batch in driver.batches {
+      for slot in batch { holds(driver.caller, slot) }
     }
-  })
+  }
 }
 
 fn total_tally(drivers: [Driver]) -> Tally {
@@ -160,10 +156,4 @@ fn total_tally(drivers: [Driver]) -> Tally {
     freed: drivers.sum(driver => driver.tally.freed),
     second_frees: drivers.sum(driver => driver.tally.second_frees),
   }
-}
-
-fn total_traffic(drivers: [Driver]) -> Traffic {
-  var total = Traffic {}
-  for driver in drivers { total.add(driver.worker.traffic) }
-  total
 }

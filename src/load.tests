@@ -1,6 +1,6 @@
 import ./cluster { Freeing }
 import ./fixtures { device }
-import ./snapshot { view }
+import ./snapshot { Snapshot, view }
 
 test "each worker makes its operations, and holds what it hasn't freed" (seed: u8) {
   (fill, batch) = each((1, 1), (60, 2), (300, 5))
@@ -9,16 +9,16 @@ test "each worker makes its operations, and holds what it hasn't freed" (seed: u
   outcome = simulate(only: [], () => run(swap, load))
   tally = outcome.tally
   expect tally.allocated + tally.device_full + tally.freed == 75
-  expect outcome.snapshot.totals().allocated == tally.allocated - tally.freed
+  expect outcome.ending.snapshot.totals().allocated == tally.allocated - tally.freed
 
-  traffic = outcome.traffic
+  traffic = outcome.ending.traffic
   expect traffic.local_allocations + traffic.whole_draws + traffic.partial_draws == tally.allocated
 }
 
 test "the workers settle near the fill that was asked for" {
   swap = device(1000, cluster_size: 4, stripes: 2, workers: 2)
   outcome = run(swap, Load { operations: 4000, fill: 50, batch: 2, seed: 1 })
-  expect 430 <= outcome.snapshot.totals().allocated <= 570
+  expect 430 <= outcome.ending.snapshot.totals().allocated <= 570
   expect outcome.tally.device_full == 0 and outcome.tally.second_frees > 0
 }
 
@@ -76,7 +76,7 @@ test "each worker's choices depend on the seed and on its own number" {
   var histories = Set<List<Int>>()
   for seed in [-1, 0, 1, 2] {
     runs = [10, 20, 30, 40].map(operations => {
-      run(swap, Load { operations, fill: 30, batch: 5, seed }).snapshot.holders()
+      run(swap, Load { operations, fill: 30, batch: 5, seed }).ending.snapshot.holders()
     })
 
     for number in 0..3 {
@@ -90,6 +90,10 @@ test "each worker's choices depend on the seed and on its own number" {
 fn holding(number: Size, take slots: List<Slot>) -> Driver {
   swap = device(4, cluster_size: 4, stripes: 2, workers: 2)
   Driver { ..Driver(swap, number, 0), batches: [slots] }
+}
+
+fn audit(snapshot: Snapshot, slots: Size, drivers: [Driver]) {
+  snapshot.audit(slots, holds => list_held(drivers, holds))
 }
 
 test "the audit finds workers that disagree with the device, or with each other" {

@@ -4,10 +4,9 @@ import ./cluster { Caller }
 import ./layout { Layout, Slot, Span }
 import ./pages { Pages }
 import ./shards { Shards }
-import ./snapshot { Fault, Snapshot }
-import ./swap { Swap, Worker }
+import ./snapshot { Fault }
+import ./swap { Ending, Swap, Worker }
 import ./trace { Event, Lines }
-import ./traffic { Traffic }
 
 pub type Answer =
   | slot(Slot)
@@ -58,11 +57,11 @@ fn Tally.count(edit self, answer: Answer, layout: Layout) {
   }
 }
 
-pub data Outcome { tally: Tally, traffic: Traffic, snapshot: Snapshot }
+pub data Outcome { tally: Tally, ending: Ending }
 
 // Runs the trace on a new device, and fails if the manager is seen to break a rule.
 pub fn run(swap: Swap, take input: io.Reader, prints_answers: Bool) -> Outcome {
-  claim if succeeds { result.snapshot.find_fault(swap.layout.slots) is none }
+  claim if succeeds { result.ending.snapshot.find_fault(swap.layout.slots) is none }
   claim if not prints_answers { io.write_stdout never called }
 
   // However the replay stops, it writes the answers that it has gathered.
@@ -180,14 +179,11 @@ fn free_each_page(edit worker: Worker, process: Caller, spans: [Span]) -> Answer
 
 // Checks the device, and compares it with the pages that are out.
 fn Replay.finish(self) -> Outcome {
-  snapshot = @swap.snapshot()
-  snapshot.audit(@swap.layout.slots, holds => {
+  ending = @swap.finish(@workers, holds => {
     @pages.for_each((process, span) => {
       for slot in span.first..span.first + span.size { holds(process, slot) }
     })
   })
 
-  var traffic = Traffic {}
-  for worker in @workers { traffic.add(worker.traffic) }
-  Outcome { tally: @tally, traffic, snapshot }
+  Outcome { tally: @tally, ending }
 }

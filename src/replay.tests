@@ -147,15 +147,13 @@ test "a replay agrees with a plain list of pages" (
   var plain = PlainPages { device: Model.new(swap.layout) }
   with Shards = swap.new_shards() {
     for (worker, process, deed) in steps {
-      before = replay.finish()
+      before = replay.finish().ending
       answer = replay.apply(Event { worker, process: caller_of(process), action: deed.action() })
-      after = replay.finish()
+      after = replay.finish().ending
 
       expect plain.accepts(process, deed, answer)
       expect after.snapshot.holders() == plain.device.holders
-      if answer is :already_out | :not_out {
-        expect after.snapshot == before.snapshot and after.traffic == before.traffic
-      }
+      if answer is :already_out | :not_out { expect after == before }
     }
   }
 }

@@ -2,17 +2,17 @@
 import ./fragmentation { Fragmentation }
 import ./load { Load, Outcome, Tally }
 import ./replay
-import ./snapshot { Snapshot, Totals }
-import ./swap { Swap }
+import ./snapshot { Totals }
+import ./swap { Ending, Swap }
 import ./traffic { Locks, Traffic, long_wait }
 
 pub fn load_text(swap: Swap, load: Load, outcome: Outcome) -> Text {
+  traffic = outcome.ending.traffic
   [
     device_section(swap),
     load_section(load, outcome.tally, outcome.elapsed),
-    contention_section(outcome.traffic, outcome.tally.allocated) + wait_rows(outcome.traffic),
-    draws_section(outcome.traffic),
-    end_sections(swap, outcome.snapshot),
+    contention_section(traffic, outcome.tally.allocated) + wait_rows(traffic),
+    end_sections(swap, outcome.ending),
   ].join("\n")
 }
 
@@ -21,16 +21,16 @@ pub fn replay_text(swap: Swap, outcome: replay.Outcome) -> Text {
   [
     device_section(swap),
     trace_section(swap, outcome.tally),
-    contention_section(outcome.traffic, outcome.tally.ordinary_out),
-    draws_section(outcome.traffic),
-    end_sections(swap, outcome.snapshot),
+    contention_section(outcome.ending.traffic, outcome.tally.ordinary_out),
+    end_sections(swap, outcome.ending),
   ].join("\n")
 }
 
-fn end_sections(swap: Swap, snapshot: Snapshot) -> Text {
-  totals = snapshot.totals()
-  measured = fragmentation.measure(snapshot)
+fn end_sections(swap: Swap, ending: Ending) -> Text {
+  totals = ending.snapshot.totals()
+  measured = fragmentation.measure(ending.snapshot)
   [
+    draws_section(ending.traffic),
     slots_section(totals, swap.layout.slots),
     fragmentation_section(measured, totals),
     losses_section(measured, totals, swap.layout.slots),

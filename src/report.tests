@@ -4,8 +4,7 @@ import ./snapshot { Snapshot, view }
 test "each figure goes in its own row" {
   swap = device(20, cluster_size: 4, stripes: 2, workers: 3)
   load = Load { operations: 1500, fill: 200, batch: 13, seed: 1 }
-  outcome = Outcome {
-    tally: Tally { allocated: 2000, device_full: 8, freed: 1992, second_frees: 11 },
+  ending = Ending {
     traffic: Traffic {
       local_allocations: 1900,
       whole_draws: 60,
@@ -15,7 +14,6 @@ test "each figure goes in its own row" {
       shared_locks: Locks { taken: 850, timed: 50, long_waits: 2, waited: 6us },
       own_locks: Locks { taken: 4040, timed: 40, long_waits: 3, waited: 14us },
     },
-    elapsed: 2500us,
     snapshot: Snapshot {
       clusters: [
         view(0, ".x..", :pooled(:partly_used)),
@@ -27,7 +25,8 @@ test "each figure goes in its own row" {
     },
   }
 
-  expect load_text(swap, load, outcome) == """
+  tally = Tally { allocated: 2000, device_full: 8, freed: 1992, second_frees: 11 }
+  expect load_text(swap, load, Outcome { tally, elapsed: 2500us, ending }) == """
     Device
       slots                                       20
       clusters                                     5
@@ -93,8 +92,10 @@ test "a replay's counts go in their own rows, and only its ordinary pages can be
       slots_freed: 360,
       other_refusals: 7,
     },
-    traffic: Traffic { local_allocations: 150, shared_locks: Locks { taken: 850, timed: 50 } },
-    snapshot: Snapshot { clusters: [view(0, "....", :pooled(:wholly_free))] },
+    ending: Ending {
+      traffic: Traffic { local_allocations: 150, shared_locks: Locks { taken: 850, timed: 50 } },
+      snapshot: Snapshot { clusters: [view(0, "....", :pooled(:wholly_free))] },
+    },
   }
 
   expect replay_text(swap, outcome).lines()[6..20] == [

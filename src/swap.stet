@@ -10,7 +10,7 @@ part swap/searched, swap/steps
 import ./cluster { Caller, Freeing }
 import ./layout { Count, Layout, Slot, Span, Zone }
 import ./shards { Loan, Shard, Shards }
-import ./snapshot { ClusterView, Snapshot }
+import ./snapshot { ClusterView, Fault, Snapshot }
 import ./stripe { Lookup, Stripe, Want }
 import ./traffic { Traffic }
 
