@@ -29,7 +29,6 @@
   Any thread may make the free on the caller's behalf.
 - A cluster hands out the slot that was freed last, so one that held a huge page is reused from its
   highest slot down.
-- If the cluster size doesn't divide the device, the last cluster is short.
 - Free clusters have run short when a thread that has used up a wholly free cluster finds no other.
   All threads then give theirs back. From then on they draw partly used clusters, and give those
   back whenever the pool has nothing left to lend. The thread that's short makes the move for the

@@ -1,23 +1,133 @@
 # swapsim
 
-A swap-space manager for a simulated machine, and a load generator for it. Each worker thread takes
-a whole free cluster and hands out slots from its own cache. When free clusters run short, the
-workers give back their partly used ones. The program runs a random load on real threads, or
-replays a paging trace. It then audits the device, and reports contention, fragmentation and the
-slots lost to partial clusters.
+swapsim simulates the part of an operating system that gives out room on a swap device. A single
+lock over the device becomes a bottleneck when many threads page out together, so here each thread
+takes a block of room for itself. The program shows what that saves in waiting for locks, and what
+it costs in fragmentation. It runs a random load on real threads, or replays a paging trace of your
+own. It then audits the device, and prints a report.
 
-## Running it
+## The terms
 
-    stet build                                # writes tmp/main
+- A *slot* is the room for one ordinary page. A page goes *out* when it's given a slot, and comes
+  back *in* when the slot is freed.
+- A *cluster* is a block of adjacent slots, 256 by default. If that size doesn't divide the device,
+  the last cluster is short. A *huge page* takes all of one full-sized cluster.
+- A *worker* is a thread that allocates and frees slots. It *draws* one cluster at a time into its
+  own *cache*, and hands out slots from there.
+- The *pool* has all the clusters that aren't in a cache. It's split into *stripes*, each of which
+  has some of the clusters and a lock of its own.
+- A *recall* makes every worker give its cluster back to the pool, so that others can draw the
+  partly used ones. It happens when free clusters run short.
+
+## A first run
+
+This builds the program as tmp/main, and writes a trace of eight events. Each line has a worker,
+what it does, a process and, except in an exit, the name of a page.
+
+    stet build
+    cat > tmp/day.trace <<END
+    0 out 7 a
+    0 out 7 b
+    1 out 8 a
+    1 huge 8 big
+    0 in 7 a
+    0 in 7 a
+    1 huge 8 more
+    1 exit 8
+    END
+
+Replay it on a device of three clusters, and ask for the answer to each event:
+
+    tmp/main --replay tmp/day.trace --workers 2 --slots 12 --cluster-size 4 --answers
+
+It prints:
+
+    1: slot 0
+    2: slot 1
+    3: slot 4
+    4: slots 8-11
+    5: freed 1
+    6: refused: not out
+    7: refused: no whole cluster
+    8: freed 5
+
+Each worker draws a cluster of its own, and the first huge page takes the third. The second is
+refused, since every cluster has a page in it. Without `--answers`, the same command prints the
+report:
+
+    Device
+      slots                                       12
+      clusters                                     3
+      stripes                                      2
+      workers                                      2
+
+    Trace
+      events                                       8
+      ordinary pages out                           3
+      refused, as the device was full              0
+      huge pages out                               1
+      refused, with no whole cluster               1
+      slots freed                                  6
+      other events refused                         1
+
+    Contention
+      allocations served locally                   1    33.3%
+      shared locks taken                          10
+
+    Clusters moved
+      drawn wholly free                            2
+      drawn partly used                            0
+      recalls under pressure                       0
+      given back in recalls                        0
+
+    Slots at the end
+      allocated                                    1     8.3%
+      cached                                       7    58.3%
+      free                                         4    33.3%
+
+    Fragmentation
+      wholly free clusters                         1
+      partly used clusters                         0
+      full clusters                                0
+      cached clusters                              2
+      runs of unallocated slots                    2
+      longest run                                 10
+      free slots that are scattered             0.0%
+
+    Slots lost to partial clusters
+      in caches                                    7    58.3%
+      in the pool                                  0     0.0%
+      in all                                       7    58.3%
+
+## Reading the report
+
+- **Contention.** An allocation is served *locally* if the worker's cache already had a slot for it.
+  A *shared lock* is a stripe's or another worker's, and locks that are taken together count as one.
+  Looking at whether a stripe is full or has a cluster to draw counts as a lock too.
+- **Waits,** which only a random load reports. One shared lock in 17 is timed, from asking for it to
+  holding it, which includes some tens of nanoseconds even if it's free. An *own cache lock* is a
+  worker's taking just its own cache's lock, to allocate or to free. It may have to wait for other
+  workers' frees and recalls. One in 101 of those is timed.
+- **Slots.** An unallocated slot is *cached* if its cluster is in a worker's cache, and *free* if
+  it's in the pool.
+- **Fragmentation.** A free slot is *scattered* if its cluster is partly used. A *run* is a stretch
+  of adjacent slots that are cached or free.
+- **Slots lost to partial clusters** are the cached and the scattered ones. They can still be
+  allocated, but not as part of a whole cluster.
+
+## Running a random load
+
+Without `--replay`, the workers allocate and free at random, on real threads. The report then has a
+section Load in place of Trace, and also says how long the workers waited for locks.
+
     tmp/main                                  # 4 workers keep 262,144 slots about 90% full
     tmp/main --fill 20                        # with room to spare, only whole clusters are drawn
     tmp/main --fill 120                       # the device runs out, so clusters keep being recalled
     tmp/main --stripes 1                      # one lock over the whole pool
     tmp/main --stripes 1 --cluster-size 1     # and nothing to cache, so everything takes that lock
-    tmp/main --replay day.trace               # your own trace, in place of the random load
-    tmp/main --replay day.trace --reserve 40  # with 40 clusters set aside for huge pages
     tmp/main --help
 
+The *fill* is the percentage of the device that the workers try to hold, and is 90 by default.
 A worker's *share* is slots × fill ÷ 100 ÷ workers, rounded down, and at least 1. Workers allocate
 and free slots in batches, of up to 32 or the share, whichever is less. `--batch` sets another
 largest size, and is refused if that's above the share. The fill is only an average, so a run may
@@ -28,22 +138,25 @@ Each worker makes 1,000,000 operations or 8 × slots ÷ workers, rounded down, w
 worker's share, leave the device short of its fill,** and the program doesn't warn of it. With the
 largest batch, a fill of 90 averages 78%, or 64% with one worker.
 
-There can be 256 workers and stripes in all, so the default stripes leave room for 240 workers.
-It exits with 1 if it sees a rule broken, 2 for a bad option or trace, and 3 if the output can't be
-written.
-At its peak the random load needs about 40 bytes of memory a slot at the default fill, from 25 if
-the device is unused to 48 if it's full. That rises to about 80 with `--batch 1`, and 235 with
-`--cluster-size 1`, and by up to 10 for a cluster size just above a power of two. A replay's figures
-are below. The program doesn't check beforehand that the machine has that much. If memory runs out,
-it exits with 102, or the system may kill it.
+**With more workers than cores, one run's mean wait says little.** On 4 cores, ten runs of
+`--workers 16 --fill 20 --slots 2048` showed from about 44,000 to 338,000 ns, while ten at the
+defaults showed 96 to 111. So compare several runs of each setting.
+
 A nearly full device is slow, since each recall takes every lock. On 4 cores, `--fill 120` runs at a
 tenth of the default's speed, and 240 workers on a tiny device at a few hundredths or less.
+
+At its peak the random load needs about 40 bytes of memory a slot at the default fill, from 25 if
+the device is unused to 48 if it's full. That rises to about 80 with `--batch 1`, and 235 with
+`--cluster-size 1`, and by up to 10 for a cluster size just above a power of two.
 
 ## Replaying a trace
 
 `--replay FILE` runs a trace's events one at a time, and `-` means standard input. It can't be given
 with `--operations`, `--fill`, `--batch` or `--seed`. With `--answers` it prints each event's answer
 instead of the report, after its line's number, as in `3: slot 5`.
+
+**A trace file has to be complete before a replay starts,** since a change to it during the run may
+go unnoticed.
 
 | Event | The worker | Answer |
 |-|-|-|
@@ -61,14 +174,14 @@ line is named and ends the run, with the earlier answers printed but no report.
 Lines are counted by LF. A CR belongs to a line's end only just before an LF, or as the trace's last
 byte. Any other CR makes its line a bad one, even if it's a comment or otherwise blank.
 
-A *huge page* takes the wholly free cluster that its worker would draw next, but never a short one.
+A huge page takes the wholly free cluster that its worker would draw next, but never a short one.
 Only if the pool has none, it takes a full-sized cached cluster with no slot allocated, from the
 lowest-numbered worker that has one. Either way, the cluster is then a full one in the pool. That's
 neither a draw nor a recall. Bringing it back, by `in` or `exit`, frees the whole cluster at once,
 and counts as one shared lock.
 
-The report has a section Trace in place of Load, and no timings. Its counts of pages out include
-those that came back in, and the percentage served locally is of the ordinary ones.
+A replay's report has no timings. Its counts of pages out include those that came back in, and the
+percentage served locally is of the ordinary ones.
 
 A trace of 30 million events takes 6 to 22 seconds at the default cluster size. A huge page's time
 still grows in step with that size, since each slot's holder is recorded: going out and coming back
@@ -112,31 +225,33 @@ is followed by `of those, in reserved clusters`. That counts the ordinary pages 
 reserved slot, including those that came back in. One such page keeps its cluster from huge pages
 for as long as it's out. In every other figure, reserved clusters count like any others.
 
-## Reading the report
+## Limits and exit codes
 
-- **Contention.** A shared lock is a stripe's or another worker's, and locks that are taken
-  together count as one. One in 17 is timed, from asking for it to holding it, which includes some
-  tens of nanoseconds even if it's free. Looking at whether a stripe is full or can lend counts as a
-  lock too. An *own cache lock* is a worker's taking just its own cache's lock, to allocate or to
-  free. It may have to wait for other workers' frees and recalls. One in 101 of those is timed.
-- **Slots.** An unallocated slot is *cached* if its cluster is in a worker's cache, and *free* if
-  it's in the pool.
-- **Fragmentation.** A free slot is *scattered* if its cluster is partly used. A *run* is a stretch
-  of adjacent slots that are cached or free.
-- **Slots lost to partial clusters** are the cached and the scattered ones. They can still be
-  allocated, but not as part of a whole cluster.
+There can be 256 workers and stripes in all. By default there's a stripe for each worker, up to 16,
+which leaves room for 240 workers.
+
+The program exits with 1 if it sees a rule broken, 2 for a bad option or trace, and 3 if the output
+can't be written. It doesn't check beforehand that the machine has enough memory. If memory runs
+out, it exits with 102, or the system may kill it.
 
 ## How it works
 
-The pool is split into *stripes*, and each stripe and each cache has its own lock
-(src/shards.stet). A cluster records who holds each of its slots (src/cluster.stet). It's either in
-its home stripe (src/stripe.stet) or in one cache, and moves in one step under both locks
-(src/swap/moves.stet). A free looks in the worker's own cache, then asks the stripe, and follows the
-cluster to another cache if it's lent. To find that the device is full, a worker reads every stripe
-twice, one at a time. A huge page tries one stripe at a time, and takes every lock only if none of
-them has a cluster for it, which has to be a reserved one if there's a reserve. src/load.stet is the
-load generator. src/replay.stet runs a trace, whose lines src/trace.stet reads, and src/pages.stet
-keeps the pages that are out.
+Each stripe and each cache has its own lock (src/shards.stet). A cluster records who holds each of
+its slots (src/cluster.stet). It's either in its home stripe (src/stripe.stet) or lent to one cache,
+and moves in one step under both locks.
+
+The manager is src/swap.stet, with a file in src/swap/ for each of its jobs. A free looks in the
+worker's own cache, then asks the stripe, and follows the cluster to another cache if it's lent. To
+find that the device is full, a worker reads every stripe twice, one at a time. A huge page tries
+one stripe at a time, and takes every lock only if none of them has a cluster for it, which has to
+be a reserved one if there's a reserve.
+
+src/load.stet is the load generator. src/replay.stet runs a trace, whose lines src/trace.stet reads,
+and src/pages.stet keeps the pages that are out. NOTES.md has the rules that a change has to keep.
+
+Tests are beside the code that they test, and share the helpers in src/fixtures.tests. Those of the
+whole command are in src/command/, and the scripts in test/ use real threads and long traces. To run
+every check, run `stet prove --thorough` and then `stet test --thorough --scripts`.
 
 ## What's proved, and what isn't
 
