@@ -255,97 +255,142 @@ every check, run `stet prove --thorough` and then `stet test --thorough --script
 
 ## What's proved, and what isn't
 
-**Proved for the whole device,** with any layout and workers that it accepts. A *step* is what a
-thread does without letting go of its locks: allocating from a cache, drawing a cluster, giving one
-back, freeing a slot or allocating a huge page in a cache or a stripe, or freeing a huge page. The
-compiler checks that nothing else changes the device. Each step is proved from any state that the
-others can leave, so these hold in any order (src/swap/steps.stet and src/device.stet):
+A *step* is what a thread does without letting go of its locks: allocating from a cache, drawing a
+cluster, giving one back, freeing a slot, allocating a huge page in a cache or a stripe, or freeing
+a huge page. The compiler checks that nothing else changes the device. Each step is proved from any
+state that the others can leave, with any layout and workers that the program accepts, so what's
+proved of the steps holds in any order (src/swap/steps.stet and src/device.stet).
+
+The proofs can't see locks, so they run the manager's code on a copy of the stripes and caches that
+has none. They don't say that a call ends or how long it takes, and of the steps, only the one that
+gives a cluster back is proved never to panic.
+
+### No slot has two owners, and none is lost
+
+**Proved:**
 - Each of the device's slots is in exactly one cluster, which is in one stripe or one cache. The
   clusters add up to the device's size. On a new device, nobody holds any slot.
 - A single slot that's handed out had no holder and becomes the caller's. No other changes hands.
-- A huge page gets just the slots of one full-sized cluster, none of which had a holder, or the step
-  changes nothing. The step never misses such a cluster where it looks: in one cache, or among one
-  stripe's reserved or unreserved clusters.
-- The reserved clusters are the highest-numbered full-sized ones, as many as were asked for, and
-  stay so. A stripe never gives a reserved cluster when asked for an unreserved one, or the reverse.
+- A cluster is taken back, unchanged, at the place that it was lent from.
+- A call to allocate or free returns the answer of the step that acted for it.
+
+**Only tested:** Each step holds the locks that it needs, and the proofs' copy behaves as the locked
+stripes and caches do. Simulated threads run in many orders, on devices of up to 11 slots with 2 to
+4 workers. Their answers have to match some sequential order of a plain model, and ownership and the
+total are checked at every step.
+
+### Only a slot's holder can free it
+
+**Proved:**
 - A single slot's free is accepted exactly when that caller holds the slot, wherever its cluster is.
   Any other is refused and changes nothing.
 - A huge page's free is accepted exactly when its cluster is in the pool and that caller holds all
   of it. It then frees all of those slots and no others. Any other is refused and changes nothing.
-- A cluster is taken back, unchanged, at the place that it was lent from.
-- A call to allocate or free returns the answer of the step that acted for it.
 
-**Proved of the parts:**
-- Allocating a single slot touches only the worker's own cache, unless that has no slot to give.
-- A stripe counts a cluster as wholly free exactly when it has the cluster and nobody holds any of
-  its slots. It lends a kind of cluster exactly when it has one, and a cluster refuses to allocate
-  only when it's full.
+**Only tested:** A huge page's cluster stays in the pool, a replay frees it in that one step, and
+its slots are reused as if they'd been freed one by one.
+
+### An ordinary page is only refused on a full device
+
+**Proved:**
+- A stripe lends a kind of cluster exactly when it has one, and a cluster refuses to allocate only
+  when it's full.
 - A single slot is only refused after every stripe was found full twice, or a recall emptied every
   cache and found nothing to draw. On a device in either state, every slot is held. The two looks
   compare a counter, which goes up if a full stripe changes.
+
+**Only tested:** These pieces fit together, so that "full" is only said of a device that was full at
+one moment. The order in which clusters are drawn, and when they're recalled, are only tested too.
+
+### A huge page gets a whole cluster if there is one
+
+**Proved:**
+- A huge page gets just the slots of one full-sized cluster, none of which had a holder, or the step
+  changes nothing. The step never misses such a cluster where it looks: in one cache, or among one
+  stripe's reserved or unreserved clusters.
 - A huge page is only refused after every stripe and every cache had no cluster for it. On a device
   in that state, every full-sized cluster has a slot allocated.
+- Once a huge page holds every lock, it tries the whole pool before the caches, tries those lowest
+  first, and empties just the one whose cluster it takes.
+
+**Only tested:** These pieces fit together, so that "no whole cluster" is only said of a device that
+had none at one moment. The simulated threads ask for huge pages too. A huge page leaves the caches
+alone until it holds every lock, and takes clusters in the order that's given above.
+
+### The reserve is kept for huge pages
+
+**Proved:**
+- The reserved clusters are the highest-numbered full-sized ones, as many as were asked for, and
+  stay so. A stripe never gives a reserved cluster when asked for an unreserved one, or the reverse.
 - With a reserve, a huge page only takes an unreserved cluster from the pool, or is refused, after
   every stripe had no reserved one for it. On a device in that state, no reserved cluster in the
   pool is wholly free.
-- Once a huge page holds every lock, it tries the whole pool before the caches, tries those lowest
-  first, and empties just the one whose cluster it takes. That it leaves the caches alone until then
-  is only tested.
 - An ordinary page only draws a reserved cluster after a recall emptied every cache and found no
   other to draw. On a device in that state, every unreserved slot is held. The worker's cache is
   then emptied again.
+
+**Only tested:** These pieces fit together, so that a huge page never misses a wholly free reserved
+cluster, and an ordinary page never gets a reserved slot while there's another. The plain model has
+both rules, and the simulated threads run with a reserve too.
+
+### Workers seldom wait for each other, and their waits are measured
+
+**Proved:** Allocating a single slot touches only the worker's own cache, unless that has no slot to
+give.
+
+**Only tested:**
+- A worker can use its cache while any other lock is held, and needs only one stripe's lock more to
+  change clusters there (test/locks.stet, on real threads).
+- Each lock that a worker takes is counted as its own or as shared, and the stated share of each is
+  timed. The cost of timing is measured by hand.
+- A timed wait lasts until the lock is held. At each place where one is timed, another real thread
+  holds the locks just as the worker asks (test/locks.stet).
+- On a full device, 240 real threads finish in time (test/run.sh).
+
+### A run is the one that the options ask for
+
+**Proved:**
+- No worker allocates more slots in a batch than its share. A `--batch` is used unchanged if it fits
+  the share, and refused if it doesn't. The default is the largest that fits, up to 32.
+- The load is run with a given `--operations` unchanged, and the default is worked out as above.
+
+**Only tested:** The device has the slots, cluster size, stripes and workers that were asked for.
+Each worker makes that many operations, and the device ends near the fill. The rest of the load
+generator, and its use of the seed, are only tested too.
+
+### A replay answers its trace
+
+**Proved:**
 - A replay answers "already out" or "not out" exactly when its list of pages says so, and then
-  allocates and frees nothing. Keeping that list is only tested.
+  allocates and frees nothing.
 - Once a line's end is dropped, no CR is read as part of a page's name, and no line that has one is
-  skipped. Finding the line's end is only tested.
+  skipped.
+- A replay only writes answers if they were asked for.
+
+**Only tested:** Tests cover the rest, which is finding a line's end, reading the trace,
+keeping the list of pages, the other answers and counts, and the order of its frees. Generated
+traces are compared with a plain list of pages. test/replay.sh checks that a trace prints the same
+bytes twice, and that one process's pages don't slow the others' events. Memory is measured by hand,
+for a random load too.
+
+### A report describes a device that passed its audit
+
+**Proved:**
+- A stripe counts a cluster as wholly free exactly when it has the cluster and nobody holds any of
+  its slots.
 - A run ends with a *snapshot*, a copy of the device, to which each stripe gives every cluster that
   it hasn't lent. The audit's first check passes exactly when the snapshot has each slot once, in
   order, and each cluster is counted as what it is. A report is only written after that has passed.
 - The snapshot's allocated, cached and free totals each count their own kind of slot, and add up.
   After that check, the clusters counted as wholly free are just those in the pool with no slot
   held, and every other free slot is counted as scattered.
-- No worker allocates more slots in a batch than its share. A `--batch` is used unchanged if it fits
-  the share, and refused if it doesn't. The default is the largest that fits, up to 32.
-- The load is run with a given `--operations` unchanged, and the default is worked out as above.
-  That each worker then makes that many is only tested.
 - The exit code is 1 exactly when a run stops for a broken rule.
-- A replay only writes answers if they were asked for.
 
-**Where the proofs stop.** They can't see locks, so they run the manager's code on a copy of the
-shards that has none. They don't say that a call ends or how long it takes, and of the steps, only
-the one that gives a cluster back is proved never to panic.
+**Only tested:** The snapshot is gathered from every stripe and cache. The audit's second check
+compares the device with what the workers hold or the pages that are out, and a run stops when it
+sees a rule broken. The report's other figures are right, and each figure is in the right row.
 
-**Only tested:**
-- That each step holds the locks that it needs, and that the copy behaves as the locked shards do.
-  Simulated threads run in many orders, on devices of up to 11 slots with 2 to 4 workers. Their
-  answers have to match some sequential order of a plain model, and ownership and the total are
-  checked at every step.
-- That a worker can use its cache while any other lock is held, and needs only one stripe's lock
-  more to change clusters there (test/locks.stet, on real threads).
-- That each lock a worker takes is counted as its own or as shared, and how many of each are timed.
-- That a timed wait lasts until the lock is held. At each place where one is timed, another real
-  thread holds the locks just as the worker asks (test/locks.stet).
-- That the pieces about a refusal fit together, so that "full" is only said of a device that was
-  full at one moment, and likewise "no whole cluster". The simulated threads ask for huge pages too.
-- That the pieces about the reserve fit together, so that a huge page never misses a wholly free
-  reserved cluster, and an ordinary page never gets a reserved slot while there's another. The plain
-  model has both rules, and the simulated threads run with a reserve too.
-- That a huge page's cluster stays in the pool, that a replay frees it in that one step, and that
-  its slots are reused as if they'd been freed one by one.
-- The order in which clusters are drawn or go to huge pages, when they're recalled, and gathering a
-  snapshot from the shards.
-- The audit's second check, which compares the device with what the workers hold or the pages that
-  are out, and that a run stops when it sees a rule broken.
-- That the device has the slots, cluster size, stripes and workers that the options ask for.
-- That 240 real threads on a full device finish in time (test/run.sh).
-- Reading a trace, a replay's other answers and counts, and the order of its frees. Generated traces
-  are compared with a plain list of pages. test/replay.sh checks that a trace prints the same bytes
-  twice, and that one process's pages don't slow the others' events.
-- That the device ends near the fill, the rest of the load generator, its use of the seed, the
-  report's other figures, and that each figure is in the right row. Memory and the cost of timing
-  are measured by hand.
-
-**Checked on every run:** each of a worker's frees is accepted, and each second free is refused. At
+**Checked on every run:** Each of a worker's frees is accepted, and each second free is refused. At
 the end, every slot is in exactly one place, each cluster is counted as what it is, and the device
 agrees with what the workers believe that they hold, or with a trace's pages that are out. Tests
 plant faults in the manager's answers, and expect these checks to fail the run.
